@@ -1,0 +1,59 @@
+// Lemmas about a single run.
+
+part of giant
+
+proof fn run_ends_with_its_bit(high: Int, bit: Int, length: Int) {
+  require length > 0
+  claim with_run(high, bit, length) == 2 * with_run(high, bit, length - 1) + bit
+}
+
+proof fn long_run_overflows_a_word(high: Int, bit: Bit, length: Int) {
+  require high >= 0, is_whole_run(high, bit, length)
+  claim if length > 63 { with_run(high, bit, length) > Int.max_value() }
+
+  if length > 63 { pow2_grows(64, length) }
+  pow2_is_shift(64)
+}
+
+proof fn lowest_run_is_unique(
+  high: Int,
+  bit: Bit,
+  length: Int,
+  other_high: Int,
+  other_bit: Bit,
+  other_length: Int,
+) {
+  require high >= 0, is_whole_run(high, bit, length)
+  require other_high >= 0, is_whole_run(other_high, other_bit, other_length)
+  decreases length
+  claim if with_run(high, bit, length) == with_run(other_high, other_bit, other_length) {
+    high == other_high and bit == other_bit and length == other_length
+  }
+
+  run_ends_with_its_bit(high, bit, length)
+  run_ends_with_its_bit(other_high, other_bit, other_length)
+  if length > 1 { run_ends_with_its_bit(high, bit, length - 1) }
+  if other_length > 1 {
+    run_ends_with_its_bit(other_high, other_bit, other_length - 1)
+  }
+
+  if length > 1 and other_length > 1 {
+    lowest_run_is_unique(high, bit, length - 1, other_high, other_bit, other_length - 1)
+  }
+}
+
+proof fn equal_nodes_have_equal_parts(a: Node, b: Node) {
+  claim if with_run(a.high.value(), a.bit, a.length.value())
+      == with_run(b.high.value(), b.bit, b.length.value()) {
+    a.high.value() == b.high.value() and a.bit == b.bit and a.length.value() == b.length.value()
+  }
+
+  lowest_run_is_unique(
+    a.high.value(),
+    a.bit,
+    a.length.value(),
+    b.high.value(),
+    b.bit,
+    b.length.value(),
+  )
+}
