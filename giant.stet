@@ -5,7 +5,9 @@
 
 pub module
 
-part src/budget, src/form, proofs/form
+import big { Nat }
+
+part src/budget, src/form, src/runs, src/nat, proofs/form, proofs/runs
 
 // A natural number. It never changes, and a copy shares its memory.
 pub type Giant { form: Form }

@@ -57,3 +57,10 @@ proof fn equal_nodes_have_equal_parts(a: Node, b: Node) {
     b.length.value(),
   )
 }
+
+proof fn equal_runs_merge(high: Int, bit: Int, upper: Int, lower: Int) {
+  require upper >= 0, lower >= 0
+  claim with_run(with_run(high, bit, upper), bit, lower) == with_run(high, bit, upper + lower)
+
+  pow2_of_sum(upper, lower)
+}

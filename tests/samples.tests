@@ -1,0 +1,29 @@
+// Numbers for the tests to try.
+import big { Nat }
+import giant { Giant }
+
+// Run lengths that often line up with each other, or with the end of a word.
+pub type Length = short(Short) | near_a_word(Short) | long(u8)
+pub type Short = Int where 1 <= it <= 5
+
+pub fn count_of(length: Length) -> Size {
+  match length {
+    :short(count) => count
+    :near_a_word(count) => 60 + count
+    :long(count) => count
+  }
+}
+
+// Returns the ordinary integer that has runs of these lengths, starting with ones at the top.
+pub fn nat_of(lengths: [Length]) -> Nat {
+  var bits = "0"
+  for at, length in lengths {
+    bits.add((if at % 2 == 0 { "1" } else { "0" }).repeat(count_of(length)))
+  }
+
+  Nat.parse_radix(bits, 2, bits.size) else panic("those are binary digits")
+}
+
+pub fn nat(word: u64) -> Nat { Nat.from_u64(word) }
+
+pub fn giant_of(lengths: [Length]) -> Giant { Giant.from_nat(nat_of(lengths)) }
