@@ -7,7 +7,7 @@ pub module
 
 import big { Nat }
 
-part src/budget, src/form, src/runs, src/nat, proofs/form, proofs/runs
+part src/budget, src/form, src/runs, src/nat, src/counting, proofs/form, proofs/runs
 
 // A natural number. It never changes, and a copy shares its memory.
 pub type Giant { form: Form }
