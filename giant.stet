@@ -7,7 +7,15 @@ pub module
 
 import big { Nat }
 
-part src/budget, src/form, src/runs, src/nat, src/counting, proofs/form, proofs/runs
+part src/budget
+part src/form
+part src/runs
+part src/nat
+part src/counting
+part src/sums
+part proofs/form
+part proofs/runs
+part proofs/sums
 
 // A natural number. It never changes, and a copy shares its memory.
 pub type Giant { form: Form }

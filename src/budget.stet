@@ -34,3 +34,12 @@ fn Budget.check(self, runs: Int, depth: Int) fails TooLarge {
   if runs > @max_runs { fail :runs(@max_runs) }
   if depth > @max_depth { fail :depth(@max_depth) }
 }
+
+// Checks a number that an operation passes on unchanged, which a larger budget may have made.
+fn Budget.admit(self, take number: Giant) -> Giant fails TooLarge {
+  claim succeeds == number.fits(self)
+  claim if succeeds { identical(result, number) }
+
+  @check(number.stored_runs(), number.depth())
+  number
+}

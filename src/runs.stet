@@ -22,6 +22,47 @@ pub fn Giant.runs(self) -> List<Run> {
   runs
 }
 
+// Returns the number that has these runs, lowest first. They may be empty, and needn't alternate.
+pub fn Giant.from_runs(runs: [Run], budget: Budget = Budget {}) -> Giant fails TooLarge {
+  claim if succeeds { result.value() == with_runs(0, runs) and result.fits(budget) }
+
+  append_runs(Giant.of(0), runs, budget)
+}
+
+fn append_runs(take high: Giant, runs: [Run], budget: Budget) -> Giant fails TooLarge {
+  claim if succeeds {
+    result.value() == with_runs(high.value(), runs) and result.fits(budget)
+  }
+
+  spec whole = with_runs(high.value(), runs)
+  var number = budget.admit(high)
+  for at, run in reverse runs {
+    invariant with_runs(number.value(), runs[..at]) == whole and number.fits(budget)
+
+    // allow(may-not-terminate): this only recurses on run lengths, which are exponentially smaller.
+    number = append_run(number, run.bit, run.length, budget)
+  }
+
+  number
+}
+
+// Puts `length` copies of `bit` below the bits of `high`. Unlike `join`, it takes any run.
+fn append_run(take high: Giant, bit: Bit, length: Giant, budget: Budget) -> Giant fails TooLarge {
+  claim if succeeds {
+    result.value() == with_run(high.value(), bit, length.value())
+  }
+
+  claim if succeeds { result.fits(budget) }
+
+  if length.is_zero() or (high.is_zero() and bit == 0) { return budget.admit(high) }
+  if high.lowest_bit() != bit { return join(high, bit, length, budget) }
+
+  above = high.split()
+  proof run_ends_with_its_bit(above.high.value(), above.bit, above.length.value())
+  proof equal_runs_merge(above.high.value(), bit, above.length.value(), length.value())
+  join(above.high, bit, above.length.add(length, budget), budget)
+}
+
 // The number whose bits are those of `high`, followed by those of the runs.
 pub spec fn with_runs(high: Int, runs: [Run]) -> Int {
   top = runs.last() else return high

@@ -1,6 +1,6 @@
 // Numbers for the tests to try.
 import big { Nat }
-import giant { Giant }
+import giant { Giant, Run }
 
 // Run lengths that often line up with each other, or with the end of a word.
 pub type Length = short(Short) | near_a_word(Short) | long(u8)
@@ -27,3 +27,21 @@ pub fn nat_of(lengths: [Length]) -> Nat {
 pub fn nat(word: u64) -> Nat { Nat.from_u64(word) }
 
 pub fn giant_of(lengths: [Length]) -> Giant { Giant.from_nat(nat_of(lengths)) }
+
+// A recipe for a number that's usually far too large for any ordinary integer.
+pub type Shape = plain(Length) | tower(Short) | runs(List<Shape>)
+
+pub fn build(shape: Shape) -> Giant {
+  match shape {
+    :plain(length) => Giant.of(count_of(length))
+    :tower(height) => Giant.tower(3 + height)
+    :runs(lengths) => {
+      var runs = List<Run>()
+      for at, length in lengths {
+        runs.push(Run { bit: (lengths.size - at) % 2, length: build(length) })
+      }
+
+      Giant.from_runs(runs)
+    }
+  }
+}

@@ -1,0 +1,189 @@
+// Addition and subtraction. They work as they do on paper, from the lowest column up, but take each
+// stretch of identical columns in one step. Finding those stretches takes the differences of run
+// lengths, and merging the result's runs takes their sums, so the two recurse into each other.
+
+part of giant
+
+// Returns the sum.
+pub fn Giant.add(self, other: Giant, budget: Budget = Budget {}) -> Giant fails TooLarge {
+  claim if succeeds {
+    result.value() == @value() + other.value() and result.fits(budget)
+  }
+
+  match (@to_int(), other.to_int()) {
+    (some(a), some(b)) if a <= Int.max_value() - b => Giant.of(a + b)
+    // Without these two, the time to add 1 to a tower would double with each level.
+    (_, some(1)) => @increment(budget)
+    (some(1), _) => other.increment(budget)
+    else => {
+      low = combine_low_bits(self, :plus, other, budget)
+      high = if low.a_high.is_zero() { low.b_high } else { low.a_high }
+      append_runs(if low.carry == 1 { high.increment(budget) } else { high }, low.runs, budget)
+    }
+  }
+}
+
+// Returns this number minus `other`.
+pub fn Giant.sub(self, other: Giant, budget: Budget = Budget {}) -> Giant
+    fails TooLarge | BelowZero {
+  claim if succeeds {
+    result.value() == @value() - other.value() and result.fits(budget)
+  }
+
+  claim if @value() < other.value() { fails } else { never fails BelowZero }
+
+  gap = difference(self, other, budget)
+  if gap.is_negative { fail BelowZero {} }
+  gap.magnitude
+}
+
+type Difference { is_negative: Bool, magnitude: Giant }
+
+spec fn Difference.stands_for(self, number: Int) -> Bool {
+  @is_negative == (number < 0) and @magnitude.value() == max(number, -number)
+}
+
+fn difference(a: Giant, b: Giant, budget: Budget) -> Difference fails TooLarge {
+  claim if succeeds {
+    result.stands_for(a.value() - b.value()) and result.magnitude.fits(budget)
+  }
+
+  match (a.to_int(), b.to_int()) {
+    (some(x), some(y)) => Difference { is_negative: x < y, magnitude: Giant.of((x - y).abs()) }
+    (_, some(1)) => Difference { is_negative: false, magnitude: a.predecessor(budget) }
+    (some(1), _) => Difference { is_negative: true, magnitude: b.predecessor(budget) }
+    else => difference_by_runs(a, b, budget)
+  }
+}
+
+fn difference_by_runs(a: Giant, b: Giant, budget: Budget) -> Difference fails TooLarge {
+  claim if succeeds {
+    result.stands_for(a.value() - b.value()) and result.magnitude.fits(budget)
+  }
+
+  Combined { runs, carry, a_high, b_high } = combine_low_bits(a, :minus, b, budget)
+  if b_high.is_zero() and (carry == 0 or not a_high.is_zero()) {
+    high = if carry == 1 { a_high.predecessor(budget) } else { a_high }
+    proof runs_keep_the_sign(high.value(), runs)
+    return Difference { is_negative: false, magnitude: append_runs(high, runs, budget) }
+  }
+
+  // The runs are those of a negative number in two's complement, so invert them and add one.
+  high = if carry == 0 { b_high.predecessor(budget) } else { b_high }
+  inverse = runs.map(run => Run { bit: 1 - run.bit, length: run.length })
+  proof inverting_negates(high.value(), runs, inverse)
+  Difference { is_negative: true, magnitude: append_runs(high, inverse, budget).increment(budget) }
+}
+
+table Operator | sign: Int {
+  plus         | 1
+  minus        | -1
+}
+
+// The result of one column, and its carry to the next. In a subtraction, a carry is a borrow.
+fn column(a: Bit, operator: Operator, b: Bit, carry: Bit) -> (Bit, Bit) {
+  claim a + operator.sign * (b + carry) == result.0 + 2 * operator.sign * result.1
+
+  total = a + operator.sign * (b + carry)
+  (total & 1, Int(not 0 <= total <= 1))
+}
+
+// A sum or a difference that's been worked out up to some column. It has the result's runs below
+// that column, the carry into it, and the operands' bits from there on.
+type Combined { runs: List<Run>, carry: Bit, a_high: Giant, b_high: Giant }
+
+spec fn apply(a: Int, operator: Operator, b: Int) -> Int {
+  if operator is :plus { a + b } else { a - b }
+}
+
+// Works through the columns until one operand has no bits left.
+fn combine_low_bits(a: Giant, operator: Operator, b: Giant, budget: Budget) -> Combined
+    fails TooLarge {
+  claim if succeeds { result.a_high.value() == 0 or result.b_high.value() == 0 }
+  claim if succeeds {
+    with_runs(
+      apply(result.a_high.value(), operator, result.b_high.value() + result.carry),
+      result.runs,
+    ) == apply(a.value(), operator, b.value())
+  }
+
+  var x = Split.before(a), y = Split.before(b), carry: Bit = 0
+  var runs = List<Run>(), stored_runs = 0
+  while x.refill() and y.refill() {
+    invariant with_runs(apply(x.value(), operator, y.value() + carry), runs)
+      == apply(a.value(), operator, b.value())
+
+    length = take_shorter_run(edit x, edit y, budget)
+
+    // Each length fits the budget, but together they could still fill memory.
+    stored_runs += length.stored_runs()
+    budget.check(stored_runs, length.depth())
+
+    // The carry settles in the first column, so all the others give the same bit.
+    (first_bit, next_carry) = column(x.bit, operator, y.bit, carry)
+    (other_bit, _) = column(x.bit, operator, y.bit, next_carry)
+    proof stretch_of_columns(x.value(), x.bit, operator, y.value(), y.bit, carry, length.value())
+    if first_bit == other_bit {
+      runs.push(Run { bit: first_bit, length })
+    } else {
+      runs.push(Run { bit: first_bit, length: Giant.of(1) })
+      runs.push(Run { bit: other_bit, length: length.predecessor(budget) })
+    }
+
+    carry = next_carry
+  }
+
+  Combined { runs, carry, a_high: x.number(budget), b_high: y.number(budget) }
+}
+
+// Returns a number's bits, with no run taken off yet.
+fn Split.before(take number: Giant) -> Split {
+  claim result.value() == number.value()
+
+  Split { high: number, bit: 0, length: Giant.of(0) }
+}
+
+// Moves on to the next run if this one is used up. Returns false if there are no more.
+fn Split.refill(edit self) -> Bool {
+  claim @value() == (old self).value()
+  claim if result { @length.value() > 0 } else { @value() == 0 }
+
+  if not @length.is_zero() { return true }
+  if @high.is_zero() { return false }
+  self = @high.split()
+  true
+}
+
+fn Split.number(self, budget: Budget) -> Giant fails TooLarge {
+  claim if succeeds { result.value() == @value() and result.fits(budget) }
+
+  append_run(@high, @bit, @length, budget)
+}
+
+// Takes as many bits off each run as the shorter one has, and returns how many that is.
+fn take_shorter_run(edit x: Split, edit y: Split, budget: Budget) -> Giant fails TooLarge {
+  claim if succeeds {
+    result.value() == min((old x).length.value(), (old y).length.value())
+  }
+
+  claim if succeeds {
+    with_run(x.value(), x.bit, result.value()) == (old x).value()
+  }
+
+  claim if succeeds {
+    with_run(y.value(), y.bit, result.value()) == (old y).value()
+  }
+
+  Difference { is_negative, magnitude } = difference(x.length, y.length, budget)
+  taken = if is_negative {
+    y.length = magnitude
+    replace(edit x.length, Giant.of(0))
+  } else {
+    x.length = magnitude
+    replace(edit y.length, Giant.of(0))
+  }
+
+  proof equal_runs_merge(x.high.value(), x.bit, x.length.value(), taken.value())
+  proof equal_runs_merge(y.high.value(), y.bit, y.length.value(), taken.value())
+  taken
+}
