@@ -13,6 +13,7 @@ part src/runs
 part src/nat
 part src/counting
 part src/sums
+part src/shifts
 part proofs/form
 part proofs/runs
 part proofs/sums

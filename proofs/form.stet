@@ -64,3 +64,20 @@ proof fn equal_runs_merge(high: Int, bit: Int, upper: Int, lower: Int) {
 
   pow2_of_sum(upper, lower)
 }
+
+proof fn shifting_a_run_out(high: Int, bit: Bit, length: Int, count: Int) {
+  spec number = with_run(high, bit, length)
+
+  require high >= 0, length >= 0, count >= 0
+
+  claim if count < length { number / pow2(count) == with_run(high, bit, length - count) }
+  claim if count >= length { number / pow2(count) == high / pow2(count - length) }
+
+  if count < length {
+    equal_runs_merge(high, bit, length - count, count)
+    prefix_is_quotient(number, with_run(high, bit, length - count), count)
+  } else {
+    prefix_of_prefix(number, high, length, high / pow2(count - length), count - length)
+    prefix_is_quotient(number, high / pow2(count - length), count)
+  }
+}

@@ -65,6 +65,13 @@ proof fn prefix_of_prefix(number: Int, longer: Int, below: Int, shorter: Int, be
   prove (longer + 1) * pow2(below) <= (shorter + 1) * pow2(between) * pow2(below)
 }
 
+proof fn prefix_is_quotient(number: Int, prefix: Int, below: Int) {
+  require number >= 0, has_prefix(number, prefix, below)
+  claim number / pow2(below) == prefix
+
+  big.division_is_unique(number, pow2(below), prefix, number - prefix * pow2(below))
+}
+
 proof fn width_is_bit_length(runs: [Run]) {
   require are_whole_runs(0, runs)
   claim has_bit_length(with_runs(0, runs), width(runs))

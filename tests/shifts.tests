@@ -1,0 +1,23 @@
+import giant { Budget, Giant }
+import ./samples { Length, Shape, build, count_of, giant_of, nat_of }
+
+test "shifts agree with ordinary integers" (lengths: List<Length>, distance: Length) {
+  count = count_of(distance)
+  expect giant_of(lengths).shl(Giant.of(count)) == Giant.from_nat(nat_of(lengths).shl(count))
+  expect giant_of(lengths).shr(Giant.of(count)) == Giant.from_nat(nat_of(lengths).shr(count))
+}
+
+test "a giant shift right undoes one left, and rounds down" (first: Shape, second: Shape) {
+  (number, count) = (build(first), build(second))
+  expect number.shl(count).shr(count) == number
+  expect number.increment().shl(count).decrement().shr(count) == number
+}
+
+test "a shift can leave the last few bits of a giant run" {
+  ones = Giant.tower(8).decrement()
+  expect ones.shr(Giant.tower(7).sub(Giant.of(3))) == Giant.of(7)
+  expect ones.shr(Giant.tower(7)).is_zero() and ones.shr(Giant.tower(9)).is_zero()
+}
+
+expect Giant.of(0).shl(Giant.tower(9), Budget { max_runs: 0 }).is_zero()
+expect Giant.of(3).shl(Giant.tower(9), Budget { max_depth: 5 }) fails :depth(5)
