@@ -14,9 +14,11 @@ part src/nat
 part src/counting
 part src/sums
 part src/shifts
+part src/order
 part proofs/form
 part proofs/runs
 part proofs/sums
+part proofs/order
 
 // A natural number. It never changes, and a copy shares its memory.
 pub type Giant { form: Form }

@@ -1,0 +1,82 @@
+// Comparison. It doesn't subtract, since the difference of two towers has far more runs than
+// either.
+
+part of giant
+
+// Returns how many bits it takes to write the number, which is 0 for zero.
+pub fn Giant.bit_length(self, budget: Budget = Budget {}) -> Giant fails TooLarge {
+  claim if succeeds {
+    has_bit_length(@value(), result.value()) and result.fits(budget)
+  }
+
+  runs = @runs()
+  proof width_is_bit_length(runs)
+  total_length(runs, budget)
+}
+
+fn total_length(runs: [Run], budget: Budget) -> Giant fails TooLarge {
+  claim if succeeds { result.value() == width(runs) and result.fits(budget) }
+
+  var total = Giant.of(0)
+  for at, run in runs {
+    invariant total.value() == width(runs[..at]) and total.fits(budget)
+
+    total = total.add(run.length, budget)
+  }
+
+  total
+}
+
+// Returns -1, 0 or 1, as this number is less than, equal to or greater than `other`. It takes a
+// budget because it adds up each number's run lengths.
+pub fn Giant.compare(self, other: Giant, budget: Budget = Budget {}) -> Int fails TooLarge {
+  claim if succeeds { result == order(@value(), other.value()) }
+  claim if @value() == other.value() or min(@value(), other.value()) <= Int.max_value() { succeeds }
+
+  if self == other { return 0 }
+  match (@to_int(), other.to_int()) {
+    (some(a), some(b)) => if a < b { -1 } else { 1 }
+    (some(_), none) => -1
+    (none, some(_)) => 1
+    // allow(may-not-terminate): this only recurses on lengths, which are exponentially smaller.
+    (none, none) => compare_runs(@runs(), other.runs(), budget)
+  }
+}
+
+pub spec fn order(a: Int, b: Int) -> Int {
+  if a < b { -1 } else if a == b { 0 } else { 1 }
+}
+
+// Compares two different numbers, given their runs.
+fn compare_runs(a: [Run], b: [Run], budget: Budget) -> Int fails TooLarge {
+  proved require are_whole_runs(0, a), are_whole_runs(0, b), with_runs(0, a) != with_runs(0, b)
+  claim if succeeds { result == order(with_runs(0, a), with_runs(0, b)) }
+
+  (a_width, b_width) = (total_length(a, budget), total_length(b, budget))
+  if a_width != b_width {
+    proof {
+      wider_is_greater(a, b)
+      wider_is_greater(b, a)
+    }
+
+    return a_width.compare(b_width, budget)
+  }
+
+  // Their tops line up, so the highest runs that differ decide.
+  var i = a.size - 1, j = b.size - 1
+  spec var common = 0
+  while a[i].length == b[j].length {
+    invariant 0 <= i < a.size and 0 <= j < b.size and common >= 0
+    invariant width(a[..=i]) == width(b[..=j])
+    invariant are_whole_runs(common, a[..=i]) and with_runs(common, a[..=i]) == with_runs(0, a)
+    invariant are_whole_runs(common, b[..=j]) and with_runs(common, b[..=j]) == with_runs(0, b)
+
+    spec common = with_run(common, a[i].bit, a[i].length.value())
+    (i, j) = (i - 1, j - 1)
+  }
+
+  proof longer_top_run_decides(common, a[..=i], b[..=j])
+  proof longer_top_run_decides(common, b[..=j], a[..=i])
+  by_length = a[i].length.compare(b[j].length, budget)
+  if a[i].bit == 1 { by_length } else { -by_length }
+}

@@ -1,0 +1,28 @@
+import giant { Budget, Giant }
+import ./samples { Length, Shape, build, giant_of, nat, nat_of }
+
+test "order and bit length agree with ordinary integers" (a: List<Length>, b: List<Length>) {
+  expect giant_of(a).compare(giant_of(b)) == nat_of(a).compare(nat_of(b))
+  expect giant_of(a).bit_length() == Giant.of(nat_of(a).bit_length())
+}
+
+test "order agrees where the bit lengths are equal" (a: List<Length>, b: List<Length>) {
+  top = nat(5).shl(max(nat_of(a).bit_length(), nat_of(b).bit_length()))
+  (x, y) = (top.add(nat_of(a)), top.add(nat_of(b)))
+  expect Giant.from_nat(x).compare(Giant.from_nat(y)) == x.compare(y)
+}
+
+test "adding anything but zero makes a giant number greater" (first: Shape, second: Shape) {
+  (a, b) = (build(first), build(second))
+  expect a.add(b).compare(a) == Int(not b.is_zero())
+  expect a.compare(a.add(b)) == -Int(not b.is_zero())
+}
+
+test "even the tallest towers are ordered by height" {
+  (a, b) = (each(0, 4, 5, 6, 100, 503, 504), each(0, 4, 5, 6, 100, 503, 504))
+  expect Giant.tower(a).compare(Giant.tower(b)) == (a - b).sign()
+  expect Giant.tower(a).decrement().compare(Giant.tower(b)) == if a <= b { -1 } else { 1 }
+}
+
+expect Giant.tower(9).bit_length() == Giant.tower(8).increment()
+expect Giant.tower(9).compare(Giant.tower(8), Budget { max_runs: 2 }) fails :runs(2)
