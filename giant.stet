@@ -15,6 +15,7 @@ part src/counting
 part src/sums
 part src/shifts
 part src/order
+part src/products
 part proofs/form
 part proofs/runs
 part proofs/sums
