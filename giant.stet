@@ -5,7 +5,7 @@
 
 pub module
 
-import big { Nat }
+import big { Integer, Nat }
 
 part src/budget
 part src/form
@@ -16,6 +16,7 @@ part src/sums
 part src/shifts
 part src/order
 part src/products
+part src/printing
 part proofs/form
 part proofs/runs
 part proofs/sums

@@ -1,0 +1,118 @@
+// Printing. Each long run becomes a power of two, and the short runs between them become digits.
+
+part of giant
+
+const long_run = 32
+
+// A flat sum is easier to read than a factored one, so one that fits on a line is always chosen.
+const line_size = 100
+
+Giant is Shown {
+  // A flat sum repeats each run's length in all the exponents above it, and so on at every level,
+  // which can make it exponentially long. The factored form has each length once.
+  fn text(self) -> Text {
+    factored = factored_text(self, 0)
+    flat_text(self, max(line_size, 2 * factored.size)) else factored
+  }
+}
+
+// A multiple of a power of two. A number's first term has the exponent 0, and the next term's is
+// greater by `short_bits + long_bits`.
+type Term { coefficient: Integer, short_bits: Size, long_bits: Giant }
+
+// Returns terms that add up to the number, lowest first. Only the first one's coefficient can be 0,
+// and the last one's isn't negative.
+fn Giant.terms(self) -> List<Term> {
+  if @to_int() is some(word) {
+    return [
+      Term {
+        coefficient: Integer.from_int(word),
+        short_bits: word.bit_width(),
+        long_bits: Giant.of(0),
+      },
+    ]
+  }
+
+  runs = @runs()
+  var terms = List<Term>(), start = 0, bit_below: Bit = 0
+  for at, run in runs {
+    invariant 0 <= start <= at and width(runs[start..at]) <= long_run * (at - start)
+
+    if run.length.to_int() is some(length) and length < long_run { continue }
+    terms.push(term_between(bit_below, runs[start..at], run))
+    (start, bit_below) = (at + 1, run.bit)
+  }
+
+  terms.push(term_between(bit_below, runs[start..], Run { bit: 0, length: Giant.of(0) }))
+  terms
+}
+
+// Returns the term for the short runs between two long ones. A long run of ones is 2^n - 1, so it
+// adds 1 at the bottom of the term above it, and subtracts 1 at the top of the term below.
+fn term_between(bit_below: Bit, short_runs: [Run], above: Run) -> Term {
+  proved require width(short_runs) <= long_run * short_runs.size
+
+  bits = expand(short_runs)
+  lent = Integer.from_int(above.bit).shl(bits.width)
+  coefficient = bits.value.to_integer().add_int(bit_below).sub(lent)
+  Term { coefficient, short_bits: bits.width, long_bits: above.length }
+}
+
+// Writes a sum such as "3*2^200 - 2^100 + 5", or returns none if that takes more than `room` bytes.
+fn flat_text(number: Giant, room: Int) -> Text? {
+  terms = number.terms()
+  var pieces = List<Text>(), left = room, exponent = Giant.of(0)
+  for at, term in terms {
+    is_highest = at == terms.size - 1
+    if is_highest or not term.coefficient.is_zero() {
+      var piece = term.coefficient.magnitude.decimal()
+
+      // allow(may-not-terminate): an exponent is exponentially smaller than its number.
+      if not exponent.is_zero() { piece = times_power(piece, try flat_text(exponent, left)) }
+      if not is_highest { piece = operator_before(term.coefficient) + piece }
+      left -= piece.size
+      if left < 0 { return none }
+      pieces.push(piece)
+    }
+
+    if is_highest { break }
+
+    // An exponent that's over the default budget would be too long to print.
+    exponent = exponent.add(Giant.of(term.short_bits)).add(term.long_bits) catch _ { return none }
+  }
+
+  pieces.reversed().join("")
+}
+
+// Writes `number + offset` in a form such as "(3*2^100 - 1)*2^100 + 5". This does no arithmetic on
+// Giants, so no budget can stop it.
+fn factored_text(number: Giant, offset: Size) -> Text {
+  var terms = number.terms()
+  terms[0].coefficient = terms[0].coefficient.add_int(offset)
+  highest = terms.pop() else panic("every number has a term")
+
+  var text = highest.coefficient.decimal()
+  for at, term in reverse terms {
+    // allow(may-not-terminate): each call moves to a run length, so the number's depth bounds it.
+    text = times_power(text, factored_text(term.long_bits, term.short_bits))
+    if not term.coefficient.is_zero() {
+      text.add("{operator_before(term.coefficient)}{term.coefficient.magnitude}")
+    }
+
+    if at > 0 { text.add(")") }
+  }
+
+  if terms.is_empty() { text } else { "(".repeat(terms.size - 1) + text }
+}
+
+fn times_power(take factor: Text, exponent: Str) -> Text {
+  if factor == "1" { factor.clear() } else { factor.add("*") }
+  factor.add(
+    if exponent.bytes.all(byte => byte.is_digit()) { "2^{exponent}" } else { "2^({exponent})" }
+  )
+  factor
+}
+
+fn operator_before(coefficient: Integer) -> Str {
+  if coefficient.negative { " - " } else { " + " }
+}
