@@ -15,12 +15,14 @@ part src/counting
 part src/sums
 part src/shifts
 part src/order
+part src/terms
 part src/products
 part src/printing
 part proofs/form
 part proofs/runs
 part proofs/sums
 part proofs/order
+part proofs/terms
 
 // A natural number. It never changes, and a copy shares its memory.
 pub type Giant { form: Form }

@@ -2,8 +2,6 @@
 
 part of giant
 
-const long_run = 32
-
 // A flat sum is easier to read than a factored one, so one that fits on a line is always chosen.
 const line_size = 100
 
@@ -14,48 +12,6 @@ Giant is Shown {
     factored = factored_text(self, 0)
     flat_text(self, max(line_size, 2 * factored.size)) else factored
   }
-}
-
-// A multiple of a power of two. A number's first term has the exponent 0, and the next term's is
-// greater by `short_bits + long_bits`.
-type Term { coefficient: Integer, short_bits: Size, long_bits: Giant }
-
-// Returns terms that add up to the number, lowest first. Only the first one's coefficient can be 0,
-// and the last one's isn't negative.
-fn Giant.terms(self) -> List<Term> {
-  if @to_int() is some(word) {
-    return [
-      Term {
-        coefficient: Integer.from_int(word),
-        short_bits: word.bit_width(),
-        long_bits: Giant.of(0),
-      },
-    ]
-  }
-
-  runs = @runs()
-  var terms = List<Term>(), start = 0, bit_below: Bit = 0
-  for at, run in runs {
-    invariant 0 <= start <= at and width(runs[start..at]) <= long_run * (at - start)
-
-    if run.length.to_int() is some(length) and length < long_run { continue }
-    terms.push(term_between(bit_below, runs[start..at], run))
-    (start, bit_below) = (at + 1, run.bit)
-  }
-
-  terms.push(term_between(bit_below, runs[start..], Run { bit: 0, length: Giant.of(0) }))
-  terms
-}
-
-// Returns the term for the short runs between two long ones. A long run of ones is 2^n - 1, so it
-// adds 1 at the bottom of the term above it, and subtracts 1 at the top of the term below.
-fn term_between(bit_below: Bit, short_runs: [Run], above: Run) -> Term {
-  proved require width(short_runs) <= long_run * short_runs.size
-
-  bits = expand(short_runs)
-  lent = Integer.from_int(above.bit).shl(bits.width)
-  coefficient = bits.value.to_integer().add_int(bit_below).sub(lent)
-  Term { coefficient, short_bits: bits.width, long_bits: above.length }
 }
 
 // Writes a sum such as "3*2^200 - 2^100 + 5", or returns none if that takes more than `room` bytes.

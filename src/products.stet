@@ -1,11 +1,8 @@
-// Multiplication.
+// Multiplication, by Horner's rule over each factor's terms. A long run takes one step however long
+// it is. Short runs go together, by ordinary multiplication, since a step for each pair of them
+// would take minutes on a number such as (2^2^100 + 1)^256.
 
 part of giant
-
-// Multiplying by runs takes a step for each pair of them. Ordinary multiplication is faster if both
-// factors have at least this many runs, of at most this mean length.
-const dense_runs = 32
-const dense_run_length = 256
 
 // Returns the product.
 pub fn Giant.mul(self, other: Giant, budget: Budget = Budget {}) -> Giant fails TooLarge {
@@ -17,41 +14,70 @@ pub fn Giant.mul(self, other: Giant, budget: Budget = Budget {}) -> Giant fails 
     return Giant.of(product)
   }
 
-  (own_runs, other_runs) = (@runs(), other.runs())
-  if min(own_runs.size, other_runs.size) >= dense_runs
-      and @to_nat(own_runs.size * dense_run_length) is some(a)
-      and other.to_nat(other_runs.size * dense_run_length) is some(b) {
-    return Giant.from_nat(a.mul(b), budget)
-  }
-
-  if own_runs.size <= other_runs.size {
-    other.times_runs(own_runs, budget)
+  (own, others) = (Factor.of(self), Factor.of(other))
+  if own.terms.size < others.terms.size {
+    others.times(own, budget)
   } else {
-    @times_runs(other_runs, budget)
+    own.times(others, budget)
   }
 }
 
-// Horner's rule, a run at a time. A run of n ones is 2^n - 1, so it takes one sum and one
-// difference however long it is.
-fn Giant.times_runs(self, runs: [Run], budget: Budget) -> Giant fails TooLarge {
+// A number, with its terms worked out once.
+type Factor { number: Giant, terms: List<Term> }
+  claim add_up_to(0, @terms, @number.value())
+
+fn Factor.of(number: Giant) -> Factor { Factor { number, terms: number.terms() } }
+
+fn Factor.times(self, other: Factor, budget: Budget) -> Giant fails TooLarge {
   claim if succeeds {
-    result.value() == @value() * with_runs(0, runs) and result.fits(budget)
+    result.value() == @number.value() * other.number.value() and result.fits(budget)
   }
 
   var product = Giant.of(0)
   spec var high = 0
-  for at, run in reverse runs {
-    invariant high >= 0 and with_runs(high, runs[..at]) == with_runs(0, runs)
-    invariant product.value() == @value() * high and product.fits(budget)
+  for at, term in reverse other.terms {
+    invariant add_up_to(high, other.terms[..at], other.number.value())
+    invariant product.value() == @number.value() * high and product.fits(budget)
 
-    spec high = with_run(high, run.bit, run.length.value())
-    if run.bit == 0 {
-      product = product.shl(run.length, budget)
-    } else {
-      too_much = product.add(self, budget).shl(run.length, budget)
-      product = difference(too_much, self, budget).magnitude
-    }
+    proof scaling_a_term(@number.value(), high, term)
+    spec high = with_term(high, term)
+    product = add_scaled_term(product, term, @times_nat(term.coefficient.magnitude, budget), budget)
   }
 
   product
+}
+
+fn Factor.times_nat(self, nat: Nat, budget: Budget) -> Giant fails TooLarge {
+  claim if succeeds {
+    result.value() == @number.value() * nat.value() and result.fits(budget)
+  }
+
+  var product = Giant.of(0)
+  spec var high = 0
+  for at, term in reverse @terms {
+    invariant add_up_to(high, @terms[..at], @number.value())
+    invariant product.value() == nat.value() * high and product.fits(budget)
+
+    proof scaling_a_term(nat.value(), high, term)
+    spec high = with_term(high, term)
+    scaled = Giant.from_nat(nat.mul(term.coefficient.magnitude), budget)
+    product = add_scaled_term(product, term, scaled, budget)
+  }
+
+  product
+}
+
+// One step of Horner's rule, with `magnitude` in place of that of the term's coefficient.
+fn add_scaled_term(high: Giant, term: Term, magnitude: Giant, budget: Budget) -> Giant
+    fails TooLarge {
+  spec total = with_scaled_term(high.value(), term, magnitude.value())
+  proved require total >= 0
+  claim if succeeds { result.value() == total and result.fits(budget) }
+
+  shifted = high.shl(term.long_bits, budget).shl(Giant.of(term.short_bits), budget)
+  if term.coefficient.negative {
+    difference(shifted, magnitude, budget).magnitude
+  } else {
+    shifted.add(magnitude, budget)
+  }
 }

@@ -5,7 +5,6 @@ test "products agree with ordinary integers" (a: List<Length>, b: List<Length>) 
   product = Giant.from_nat(nat_of(a).mul(nat_of(b)))
   expect giant_of(a).mul(giant_of(b)) == product
 
-  // A giant shift forces the work to go by runs, however many there are.
   count = Giant.tower(6)
   expect giant_of(a).shl(count).mul(giant_of(b)) == product.shl(count)
 }
@@ -33,4 +32,14 @@ test "(a + b)(a - b) is a² - b² for numbers near towers" {
   a = Giant.tower(each(7, 8, 12)).add(Giant.of(each(0, 1, 1000)))
   b = Giant.tower(each(4, 6, 7)).sub(Giant.of(each(0, 1, 1000)))
   expect a.add(b).mul(a.sub(b)) == a.mul(a).sub(b.mul(b))
+}
+
+test "a high power of a tower plus one has the binomial coefficients" {
+  (tower, exponent) = (Giant.tower(6), Giant.tower(5))
+  var power = tower.increment()
+  for _ in 0..6 { power = power.mul(power) }
+
+  // Its three highest terms are t^64 + 64 t^63 + 2016 t^62.
+  expect power.shr(exponent.mul(Giant.of(62)))
+    == tower.add(Giant.of(64)).shl(exponent).add(Giant.of(2016))
 }
