@@ -55,3 +55,15 @@ pub proof fn representation_is_unique(a: Giant, b: Giant) {
     representation_is_unique(x.length, y.length)
   }
 }
+
+// Adding one always changes a number, and subtracting one brings back the very same representation.
+pub proof fn counting_never_sticks(number: Giant, budget: Budget) {
+  claim if number.increment(budget) returns next { next != number and not identical(next, number) }
+  claim if number.increment(budget) returns next and next.decrement(budget) returns back {
+    identical(back, number)
+  }
+
+  if number.increment(budget) returns next and next.decrement(budget) returns back {
+    representation_is_unique(back, number)
+  }
+}
