@@ -7,8 +7,12 @@ pub data Budget {
   // Limits memory. See `Giant.stored_runs`.
   max_runs: Size = 100_000,
   // Limits the stack, since operations recurse into run lengths. See `Giant.depth`.
-  max_depth: Size = 500,
+  max_depth: DepthLimit = 500,
 }
+
+// Each level takes about 500 bytes of stack, so the default suits a stack of 1 MiB. With no upper
+// end here, a generous budget would overflow the stack where it should refuse.
+pub type DepthLimit = Int where 0 <= it <= 10_000
 
 // An operation would have gone over its budget. Each case holds the limit that it would have
 // passed.

@@ -1,0 +1,52 @@
+// Runs each operation on the widest numbers that the default budget allows, and on the deepest that
+// any budget does.
+import giant { Budget, Giant, Run, TooLarge }
+
+fn main() {
+  try_widest()
+  try_deepest()
+}
+
+fn try_widest() {
+  // This is 101…01 in binary. Its top 63 runs fit in an Int, so they don't count.
+  wide =
+    Giant.from_runs(List.filled_by(100_063, at => Run { bit: 1 - at % 2, length: Giant.of(1) }))
+  verify(wide.stored_runs() == Budget {}.max_runs, "it fills the budget")
+  plain = wide.to_nat(100_063) else panic("it has a bit for each run")
+  verify(Giant.from_nat(plain) == wide, "it reads back")
+  verify("{wide}" == plain.decimal(), "it prints")
+
+  half = wide.shr(Giant.of(1))
+  ones = Giant.power_of_two(wide.bit_length()).decrement()
+  verify(wide.add(half) == ones and ones.sub(half) == wide, "it adds and subtracts")
+  verify(wide.compare(wide.increment()) == -1, "it compares")
+  verify(half.mul(Giant.of(3)) == ones.decrement(), "it multiplies")
+  verify(is_refused(() => wide.shl(Giant.of(1))), "one more run is refused")
+
+  var power = Giant.of(3)
+  for _ in 0..16 { power = power.mul(power) }
+  verify(is_refused(() => power.mul(power)), "repeated squaring is refused in the end")
+}
+
+fn try_deepest() {
+  budget = Budget { max_depth: 10_000 }
+  (tall, next_tallest) = (Giant.tower(10_004, budget), Giant.tower(10_003, budget))
+  verify(tall.depth() == budget.max_depth, "it fills the budget")
+  verify("{tall}".count("2^") == 10_000, "it prints")
+
+  less = tall.sub(Giant.of(1000), budget)
+  verify(less.add(Giant.of(1000), budget) == tall, "it adds and subtracts")
+  verify(less.compare(next_tallest, budget) == 1, "it compares")
+  verify(tall.mul(tall, budget).shr(next_tallest, budget) == tall, "it multiplies and shifts")
+  verify(is_refused(() => tall.add(next_tallest, budget)), "a sum with too many runs is refused")
+  verify(is_refused(() => Giant.power_of_two(tall, budget)), "one more level is refused")
+}
+
+fn is_refused(operation: fn() -> Giant fails TooLarge) -> Bool {
+  _ = operation() catch _ { return true }
+  false
+}
+
+fn verify(holds: Bool, what: Str) {
+  if not holds { panic("expected that {what}") }
+}
