@@ -14,3 +14,11 @@
 4. No operation gives me a number that's over my budget. It's refused instead.
 5. I never get an answer for a subtraction that goes below zero.
 6. What's printed is exactly the number.
+
+## Other rules
+- A number or a length below 2^63 is stored as one machine word, which is where the nesting ends.
+- A number prints as digits if it's below 2^63, or has no run of 32 bits or more.
+- Any other prints as a sum of multiples of powers of two, highest first, as in `3*2^200 - 2^100 + 5`.
+- It prints factored instead, as in `(3*2^100 - 1)*2^100 + 5`, if that sum would be over 100 bytes and
+  more than twice as long, or if its exponents would be over the default budget. Printing never fails.
+- A subtraction that's both below zero and over the budget may fail with either reason.
