@@ -10,9 +10,6 @@ proof fn run_ends_with_its_bit(high: Int, bit: Int, length: Int) {
 proof fn long_run_overflows_a_word(high: Int, bit: Bit, length: Int) {
   require high >= 0, is_whole_run(high, bit, length)
   claim if length > 63 { with_run(high, bit, length) > Int.max_value() }
-
-  if length > 63 { pow2_grows(64, length) }
-  pow2_is_shift(64)
 }
 
 proof fn lowest_run_is_unique(
@@ -28,13 +25,6 @@ proof fn lowest_run_is_unique(
   decreases length
   claim if with_run(high, bit, length) == with_run(other_high, other_bit, other_length) {
     high == other_high and bit == other_bit and length == other_length
-  }
-
-  run_ends_with_its_bit(high, bit, length)
-  run_ends_with_its_bit(other_high, other_bit, other_length)
-  if length > 1 { run_ends_with_its_bit(high, bit, length - 1) }
-  if other_length > 1 {
-    run_ends_with_its_bit(other_high, other_bit, other_length - 1)
   }
 
   if length > 1 and other_length > 1 {
@@ -75,9 +65,7 @@ proof fn shifting_a_run_out(high: Int, bit: Bit, length: Int, count: Int) {
 
   if count < length {
     equal_runs_merge(high, bit, length - count, count)
-    prefix_is_quotient(number, with_run(high, bit, length - count), count)
   } else {
     prefix_of_prefix(number, high, length, high / pow2(count - length), count - length)
-    prefix_is_quotient(number, high / pow2(count - length), count)
   }
 }

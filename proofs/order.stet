@@ -7,7 +7,6 @@ proof fn wider_is_greater(a: [Run], b: [Run]) {
   claim if width(a) > width(b) { with_runs(0, a) > with_runs(0, b) }
 
   width_is_bit_length(a)
-  width_is_bit_length(b)
   if width(a) > width(b) { pow2_grows(width(b), width(a) - 1) }
 }
 

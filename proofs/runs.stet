@@ -50,7 +50,6 @@ proof fn top_run_is_a_prefix(high: Int, runs: [Run], count: Int) {
   left = top.length.value() - count
   whole = with_run(high, top.bit, top.length.value())
   equal_runs_merge(high, top.bit, count, left)
-  prove has_prefix(whole, with_run(high, top.bit, count), left)
   runs_shift_what_is_above(whole, lower)
   prefix_of_prefix(with_runs(high, runs), whole, width(lower), with_run(high, top.bit, count), left)
 }
@@ -61,15 +60,6 @@ proof fn prefix_of_prefix(number: Int, longer: Int, below: Int, shorter: Int, be
   claim has_prefix(number, shorter, between + below)
 
   pow2_of_sum(between, below)
-  prove shorter * pow2(between) * pow2(below) <= longer * pow2(below)
-  prove (longer + 1) * pow2(below) <= (shorter + 1) * pow2(between) * pow2(below)
-}
-
-proof fn prefix_is_quotient(number: Int, prefix: Int, below: Int) {
-  require number >= 0, has_prefix(number, prefix, below)
-  claim number / pow2(below) == prefix
-
-  big.division_is_unique(number, pow2(below), prefix, number - prefix * pow2(below))
 }
 
 proof fn width_is_bit_length(runs: [Run]) {

@@ -20,15 +20,6 @@ proof fn stretch_of_columns(
 
   claim total == with_run(with_run(above, other_bit, length - 1), first.0, 1)
   claim if first.0 == other_bit { total == with_run(above, other_bit, length) }
-
-  cases a_bit, b_bit, carry, operator
-}
-
-proof fn runs_keep_the_sign(high: Int, runs: [Run]) {
-  require high >= 0
-  claim with_runs(high, runs) >= 0
-
-  runs_shift_what_is_above(high, runs)
 }
 
 proof fn inverting_negates(high: Int, runs: [Run], inverse: [Run]) {

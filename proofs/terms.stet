@@ -23,10 +23,3 @@ spec fn with_scaled_term(high: Int, term: Term, magnitude: Int) -> Int {
   shifted = high * pow2(term.long_bits.value()) * pow2(term.short_bits)
   if term.coefficient.negative { shifted - magnitude } else { shifted + magnitude }
 }
-
-proof fn scaling_a_term(scale: Int, high: Int, term: Term) {
-  require scale >= 0, with_term(high, term) >= 0
-  claim scale * with_term(high, term) >= 0
-  claim scale * with_term(high, term)
-    == with_scaled_term(scale * high, term, scale * term.coefficient.magnitude.value())
-}

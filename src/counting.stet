@@ -61,10 +61,8 @@ fn Giant.flip_lowest_bit(self, budget: Budget) -> Giant fails TooLarge {
   if length.to_int() == 1 {
     // The bit was a run by itself, so it becomes part of the run above.
     above = high.split()
-    proof run_ends_with_its_bit(above.high.value(), above.bit, above.length.value())
     return join(above.high, above.bit, above.length.increment(budget), budget)
   }
 
-  proof run_ends_with_its_bit(high.value(), bit, length.value() - 1)
   join(join(high, bit, length.predecessor(budget), budget), 1 - bit, Giant.of(1), budget)
 }

@@ -83,10 +83,7 @@ fn Giant.lowest_bit(self) -> Bit {
 
   match @form {
     :word(word) => word % 2
-    :node(node) => {
-      proof run_ends_with_its_bit(node.high.value(), node.bit, node.length.value())
-      node.bit
-    }
+    :node(node) => node.bit
   }
 }
 

@@ -34,11 +34,7 @@ pub fn Giant.to_nat(self, max_bits: Size) -> Nat? {
   runs = @runs()
   proof {
     width_is_bit_length(runs)
-    if width(runs) <= max_bits {
-      pow2_grows(width(runs), max_bits)
-    } else {
-      pow2_grows(max_bits, width(runs) - 1)
-    }
+    if width(runs) <= max_bits { pow2_grows(width(runs), max_bits) }
   }
 
   if has_width_within(runs, max_bits) { expand(runs).value } else { none }
@@ -51,7 +47,6 @@ fn has_width_within(runs: [Run], max_bits: Size) -> Bool {
   for at, run in runs {
     invariant room == max_bits - width(runs[..at])
 
-    proof runs_can_be_cut(0, runs, at + 1)
     length = run.length.to_int() else return false
     if length > room { return false }
     room -= length

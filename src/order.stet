@@ -18,11 +18,7 @@ fn total_length(runs: [Run], budget: Budget) -> Giant fails TooLarge {
   claim if succeeds { result.value() == width(runs) and result.fits(budget) }
 
   var total = Giant.of(0)
-  for at, run in runs {
-    invariant total.value() == width(runs[..at]) and total.fits(budget)
-
-    total = total.add(run.length, budget)
-  }
+  for run in runs { total = total.add(run.length, budget) }
 
   total
 }

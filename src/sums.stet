@@ -64,7 +64,6 @@ fn difference_by_runs(a: Giant, b: Giant, budget: Budget) -> Difference fails To
   Combined { runs, carry, a_high, b_high } = combine_low_bits(a, :minus, b, budget)
   if b_high.is_zero() and (carry == 0 or not a_high.is_zero()) {
     high = if carry == 1 { a_high.predecessor(budget) } else { a_high }
-    proof runs_keep_the_sign(high.value(), runs)
     return Difference { is_negative: false, magnitude: append_runs(high, runs, budget) }
   }
 

@@ -29,7 +29,6 @@ fn Giant.terms(self) -> List<Term> {
 
   var terms = List<Term>(), short_runs = List<Run>(), bit_below: Bit = 0, rest = self
   while not rest.is_zero() {
-    invariant width(short_runs) <= long_run * short_runs.size
     invariant add_up_to(with_runs(rest.value(), short_runs) + bit_below, terms, @value())
     decreases rest.value()
 
