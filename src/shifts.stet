@@ -22,7 +22,15 @@ pub fn Giant.shr(self, count: Giant, budget: Budget = Budget {}) -> Giant fails 
     decreases rest.value()
 
     Split { high, bit, length } = rest.split()
-    left = difference(to_drop, length, budget)
+    left = difference(to_drop, length, budget) catch refusal {
+      // What's left of the count can be far larger to store than either number, and isn't needed if
+      // every bit is dropped. This isn't tested first, since it visits all the runs.
+      bits = @bit_length(budget)
+      if bits.compare(count, budget) > 0 { fail refusal }
+      proof pow2_grows(bits.value(), count.value())
+      return Giant.of(0)
+    }
+
     proof shifting_a_run_out(high.value(), bit, length.value(), to_drop.value())
     if left.is_negative { return join(high, bit, left.magnitude, budget) }
     (rest, to_drop) = (high, left.magnitude)

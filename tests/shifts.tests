@@ -19,5 +19,15 @@ test "a shift can leave the last few bits of a giant run" {
   expect ones.shr(Giant.tower(7)).is_zero() and ones.shr(Giant.tower(9)).is_zero()
 }
 
+test "a tall tower can be shifted out altogether" {
+  tower = Giant.tower(480)
+  number = each(tower, tower.decrement(), tower.add(Giant.of(3)))
+  expect number.shr(each(number.bit_length(), tower, Giant.tower(504))).is_zero()
+}
+
+test "a shift whose answer is too large is refused, and isn't taken for zero" {
+  expect Giant.tower(480).shr(Giant.tower(478)) fails :runs(100_000)
+}
+
 expect Giant.of(0).shl(Giant.tower(9), Budget { max_runs: 0 }).is_zero()
 expect Giant.of(3).shl(Giant.tower(9), Budget { max_depth: 5 }) fails :depth(5)
