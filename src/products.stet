@@ -15,7 +15,7 @@ pub fn Giant.mul(self, other: Giant, budget: Budget = Budget {}) -> Giant fails 
   }
 
   (own, others) = (Factor.of(self), Factor.of(other))
-  if own.terms.size < others.terms.size {
+  if own.terms.size < others.terms.size or own.is_one_shifted_term() {
     others.times(own, budget)
   } else {
     own.times(others, budget)
@@ -27,6 +27,12 @@ type Factor { number: Giant, terms: List<Term> }
   claim add_up_to(0, @terms, @number.value())
 
 fn Factor.of(number: Giant) -> Factor { Factor { number, terms: number.terms() } }
+
+// Multiplying by such a number is one scaling and one shift. The other way round, its exponent is
+// added to the other factor's, and that sum can be over the budget when the product isn't.
+fn Factor.is_one_shifted_term(self) -> Bool {
+  @terms is [lowest, _] and lowest.coefficient.is_zero()
+}
 
 fn Factor.times(self, other: Factor, budget: Budget) -> Giant fails TooLarge {
   claim if succeeds {

@@ -43,3 +43,10 @@ test "a high power of a tower plus one has the binomial coefficients" {
   expect power.shr(exponent.mul(Giant.of(62)))
     == tower.add(Giant.of(64)).shl(exponent).add(Giant.of(2016))
 }
+
+test "a multiple of a tall tower multiplies from either side" {
+  multiple = Giant.of(each(1, 3))
+  (a, b) = (Giant.tower(480).mul(multiple), Giant.tower(each(479, 481)).add(Giant.of(3)))
+  product = b.mul(multiple).shl(Giant.tower(479))
+  expect a.mul(b) == product and b.mul(a) == product
+}
