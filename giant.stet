@@ -5,6 +5,9 @@
 
 pub module
 
+// Every index, sum and `never` has to be proved safe. Running out of stack isn't covered.
+must only panic explicitly
+
 import big { Integer, Nat }
 
 part src/budget

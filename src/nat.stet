@@ -66,7 +66,7 @@ fn expand(runs: [Run]) -> Bits {
 
   if runs.is_empty() { return Bits { value: Nat.zero(), width: 0 } }
   if runs is [run] {
-    length = run.length.to_int() else panic("only runs of a known, small width are expanded")
+    length = run.length.to_int() else never
     return Bits { value: if run.bit == 1 { ones(length) } else { Nat.zero() }, width: length }
   }
 
@@ -85,6 +85,5 @@ fn ones(count: Size) -> Nat {
   claim result.value() == pow2(count) - 1
 
   proof powers_agree(count)
-  one = Nat.from_u64(1)
-  one.shl(count).checked_sub(one) else panic("a power of two is at least 1")
+  Integer.from_int(1).shl(count).sub_int(1).magnitude
 }

@@ -26,8 +26,8 @@ fn flat_text(number: Giant, room: Int) -> Text? {
       // allow(may-not-terminate): an exponent is exponentially smaller than its number.
       if not exponent.is_zero() { piece = times_power(piece, try flat_text(exponent, left)) }
       if not is_highest { piece = operator_before(term.coefficient) + piece }
+      if piece.size > left { return none }
       left -= piece.size
-      if left < 0 { return none }
       pieces.push(piece)
     }
 
@@ -45,7 +45,7 @@ fn flat_text(number: Giant, room: Int) -> Text? {
 fn factored_text(number: Giant, offset: Size) -> Text {
   var terms = number.terms()
   terms[0].coefficient = terms[0].coefficient.add_int(offset)
-  highest = terms.pop() else panic("every number has a term")
+  highest = terms.pop() else never
 
   var text = highest.coefficient.decimal()
   for at, term in reverse terms {
