@@ -5,8 +5,10 @@
 
 pub module
 
-// Every index, sum and `never` has to be proved safe. Running out of stack isn't covered.
+// Every index, sum and `never` has to be proved safe, and every loop and recursion to end. Running
+// out of stack isn't covered.
 must only panic explicitly
+must terminate
 
 import big { Integer, Nat }
 

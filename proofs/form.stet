@@ -12,6 +12,18 @@ proof fn long_run_overflows_a_word(high: Int, bit: Bit, length: Int) {
   claim if length > 63 { with_run(high, bit, length) > Int.max_value() }
 }
 
+// This is why recursing into run lengths comes to an end.
+proof fn parts_are_smaller(high: Int, bit: Bit, length: Int) {
+  spec number = with_run(high, bit, length)
+
+  require high >= 0, is_whole_run(high, bit, length)
+  decreases length
+
+  claim high < number and length <= number and (number == 1 or length < number)
+
+  if length > 1 { parts_are_smaller(high, bit, length - 1) }
+}
+
 proof fn lowest_run_is_unique(
   high: Int,
   bit: Bit,

@@ -69,6 +69,14 @@ proof fn width_is_bit_length(runs: [Run]) {
   if runs.size > 0 { top_run_is_a_prefix(0, runs, 1) }
 }
 
+proof fn width_is_smaller(runs: [Run]) {
+  require are_whole_runs(0, runs), with_runs(0, runs) > 2
+  claim width(runs) < with_runs(0, runs)
+
+  width_is_bit_length(runs)
+  if width(runs) > 2 { parts_are_smaller(1, 0, width(runs) - 2) }
+}
+
 // The package big states its claims with a power function of its own.
 proof fn powers_agree(exponent: Int) { claim big.power(2, exponent) == pow2(exponent) }
 

@@ -12,10 +12,11 @@ BelowZero is Shown {
 // Returns the number plus one.
 pub fn Giant.increment(self, budget: Budget = Budget {}) -> Giant fails TooLarge {
   claim if succeeds { result.value() == @value() + 1 and result.fits(budget) }
+  decreases (@depth(), 2)
 
   if @to_int() is some(word) and word < Int.max_value() { return Giant.of(word + 1) }
 
-  // allow(may-not-terminate): each round moves to a run length, so the depth of the number bounds it.
+  // allow(deep-input): each round moves to a run length, so the depth of the number bounds it.
   @ripple_through(1, budget)
 }
 
@@ -31,6 +32,7 @@ pub fn Giant.decrement(self, budget: Budget = Budget {}) -> Giant fails TooLarge
 fn Giant.predecessor(self, budget: Budget) -> Giant fails TooLarge {
   proved require @value() > 0
   claim if succeeds { result.value() == @value() - 1 and result.fits(budget) }
+  decreases (@depth(), 2)
 
   if @to_int() is some(word) { return Giant.of(word - 1) }
   @ripple_through(0, budget)
@@ -44,6 +46,8 @@ fn Giant.ripple_through(self, bit: Bit, budget: Budget) -> Giant fails TooLarge 
     result.value() == @value() + 2 * bit - 1 and result.fits(budget)
   }
 
+  decreases (@depth(), 1)
+
   if @lowest_bit() != bit { return @flip_lowest_bit(budget) }
   low = @split()
   join(low.high.flip_lowest_bit(budget), 1 - bit, low.length, budget)
@@ -53,6 +57,8 @@ fn Giant.flip_lowest_bit(self, budget: Budget) -> Giant fails TooLarge {
   claim if succeeds {
     result.value() == @value() + 1 - 2 * (@value() % 2) and result.fits(budget)
   }
+
+  decreases (@depth(), 0)
 
   if @to_int() is some(word) { return Giant.of(word ^ 1) }
 

@@ -11,7 +11,7 @@ pub type Bit = Int where 0 <= it <= 1
 type Form = word(Word) | node(Frozen<Node>)
 
 // A number's lowest run, and the number that the bits above it make.
-type Node { high: Giant, bit: Bit, length: Giant, stored_runs: Size, depth: Size }
+type Node { high: Giant, bit: Bit, length: Giant, stored_runs: Size, depth: DepthLimit }
   // These two leave only one way to store a number.
   claim is_whole_run(@high.value(), @bit, @length.value())
   claim with_run(@high.value(), @bit, @length.value()) > Int.max_value()
@@ -46,7 +46,6 @@ fn is_same(a: Giant, b: Giant) -> Bool {
     (:node(x), :node(y)) = (left.form, right.form) else return left.to_int() == right.to_int()
     proof equal_nodes_have_equal_parts(x, y)
 
-    // allow(deep-input): the depth is a's, which the budget that made it has limited.
     if x.bit != y.bit or not is_same(x.length, y.length) { return false }
     (left, right) = (x.high, y.high)
   }
@@ -95,7 +94,7 @@ pub fn Giant.stored_runs(self) -> Size {
 
 // Returns how deeply the number's run lengths nest. That's 0 if it fits in an Int, and otherwise
 // one more than the depth of its deepest length.
-pub fn Giant.depth(self) -> Size {
+pub fn Giant.depth(self) -> DepthLimit {
   if @form is :node(node) { node.depth } else { 0 }
 }
 

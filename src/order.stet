@@ -28,13 +28,13 @@ fn total_length(runs: [Run], budget: Budget) -> Giant fails TooLarge {
 pub fn Giant.compare(self, other: Giant, budget: Budget = Budget {}) -> Int fails TooLarge {
   claim if succeeds { result == order(@value(), other.value()) }
   claim if @value() == other.value() or min(@value(), other.value()) <= Int.max_value() { succeeds }
+  decreases (@value(), 1)
 
   if self == other { return 0 }
   match (@to_int(), other.to_int()) {
     (some(a), some(b)) => if a < b { -1 } else { 1 }
     (some(_), none) => -1
     (none, some(_)) => 1
-    // allow(may-not-terminate): this only recurses on lengths, which are exponentially smaller.
     (none, none) => compare_runs(@runs(), other.runs(), budget)
   }
 }
@@ -46,8 +46,11 @@ pub spec fn order(a: Int, b: Int) -> Int {
 // Compares two different numbers, given their runs.
 fn compare_runs(a: [Run], b: [Run], budget: Budget) -> Int fails TooLarge {
   proved require are_whole_runs(0, a), are_whole_runs(0, b), with_runs(0, a) != with_runs(0, b)
+  proved require with_runs(0, a) > Int.max_value()
   claim if succeeds { result == order(with_runs(0, a), with_runs(0, b)) }
+  decreases (with_runs(0, a), 0)
 
+  proof width_is_smaller(a)
   (a_width, b_width) = (total_length(a, budget), total_length(b, budget))
   if a_width != b_width {
     proof {
@@ -63,7 +66,7 @@ fn compare_runs(a: [Run], b: [Run], budget: Budget) -> Int fails TooLarge {
   spec var common = 0
   while a[i].length == b[j].length {
     invariant 0 <= i < a.size and 0 <= j < b.size and common >= 0
-    invariant width(a[..=i]) == width(b[..=j])
+    invariant width(a[..=i]) == width(b[..=j]) and width(a[..=i]) <= width(a)
     invariant are_whole_runs(common, a[..=i]) and with_runs(common, a[..=i]) == with_runs(0, a)
     invariant are_whole_runs(common, b[..=j]) and with_runs(common, b[..=j]) == with_runs(0, b)
 

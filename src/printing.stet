@@ -15,7 +15,9 @@ Giant is Shown {
 }
 
 // Writes a sum such as "3*2^200 - 2^100 + 5", or returns none if that takes more than `room` bytes.
-fn flat_text(number: Giant, room: Int) -> Text? {
+fn flat_text(number: Giant, room: Size) -> Text? {
+  decreases room
+
   terms = number.terms()
   var pieces = List<Text>(), left = room, exponent = Giant.of(0)
   for at, term in terms {
@@ -23,8 +25,11 @@ fn flat_text(number: Giant, room: Int) -> Text? {
     if is_highest or not term.coefficient.is_zero() {
       var piece = term.coefficient.magnitude.decimal()
 
-      // allow(may-not-terminate): an exponent is exponentially smaller than its number.
-      if not exponent.is_zero() { piece = times_power(piece, try flat_text(exponent, left)) }
+      if not exponent.is_zero() {
+        // allow(deep-input): an exponent is exponentially smaller than its number.
+        piece = times_power(piece, try flat_text(exponent, try Size.of(left - "2^".size)))
+      }
+
       if not is_highest { piece = operator_before(term.coefficient) + piece }
       if piece.size > left { return none }
       left -= piece.size
@@ -43,13 +48,14 @@ fn flat_text(number: Giant, room: Int) -> Text? {
 // Writes `number + offset` in a form such as "(3*2^100 - 1)*2^100 + 5". This does no arithmetic on
 // Giants, so no budget can stop it.
 fn factored_text(number: Giant, offset: Size) -> Text {
+  decreases number.depth()
+
   var terms = number.terms()
   terms[0].coefficient = terms[0].coefficient.add_int(offset)
   highest = terms.pop() else never
 
   var text = highest.coefficient.decimal()
   for at, term in reverse terms {
-    // allow(may-not-terminate): each call moves to a run length, so the number's depth bounds it.
     text = times_power(text, factored_text(term.long_bits, term.short_bits))
     if not term.coefficient.is_zero() {
       text.add("{operator_before(term.coefficient)}{term.coefficient.magnitude}")

@@ -45,6 +45,7 @@ fn Factor.times(self, other: Factor, budget: Budget) -> Giant fails TooLarge {
     invariant add_up_to(high, other.terms[..at], other.number.value())
     invariant product.value() == @number.value() * high and product.fits(budget)
 
+    proof scaling_a_term(@number.value(), high, term)
     spec high = with_term(high, term)
     product = add_scaled_term(product, term, @times_nat(term.coefficient.magnitude, budget), budget)
   }
@@ -63,6 +64,7 @@ fn Factor.times_nat(self, nat: Nat, budget: Budget) -> Giant fails TooLarge {
     invariant add_up_to(high, @terms[..at], @number.value())
     invariant product.value() == nat.value() * high and product.fits(budget)
 
+    proof scaling_a_term(nat.value(), high, term)
     spec high = with_term(high, term)
     scaled = Giant.from_nat(nat.mul(term.coefficient.magnitude), budget)
     product = add_scaled_term(product, term, scaled, budget)

@@ -34,12 +34,13 @@ fn append_runs(take high: Giant, runs: [Run], budget: Budget) -> Giant fails Too
     result.value() == with_runs(high.value(), runs) and result.fits(budget)
   }
 
+  decreases (with_runs(high.value(), runs), 1)
+
   spec whole = with_runs(high.value(), runs)
   var number = budget.admit(high)
   for at, run in reverse runs {
     invariant with_runs(number.value(), runs[..at]) == whole and number.fits(budget)
 
-    // allow(may-not-terminate): this only recurses on run lengths, which are exponentially smaller.
     number = append_run(number, run.bit, run.length, budget)
   }
 
@@ -53,6 +54,7 @@ fn append_run(take high: Giant, bit: Bit, length: Giant, budget: Budget) -> Gian
   }
 
   claim if succeeds { result.fits(budget) }
+  decreases (with_run(high.value(), bit, length.value()), 0)
 
   if length.is_zero() or (high.is_zero() and bit == 0) { return budget.admit(high) }
   if high.lowest_bit() != bit { return join(high, bit, length, budget) }
@@ -60,11 +62,14 @@ fn append_run(take high: Giant, bit: Bit, length: Giant, budget: Budget) -> Gian
   above = high.split()
   proof run_ends_with_its_bit(above.high.value(), above.bit, above.length.value())
   proof equal_runs_merge(above.high.value(), bit, above.length.value(), length.value())
+  proof parts_are_smaller(above.high.value(), bit, above.length.value() + length.value())
   join(above.high, bit, above.length.add(length, budget), budget)
 }
 
 // The number whose bits are those of `high`, followed by those of the runs.
 pub spec fn with_runs(high: Int, runs: [Run]) -> Int {
+  claim if high >= 0 { result >= high }
+
   top = runs.last() else return high
   with_runs(with_run(high, top.bit, top.length.value()), runs[..runs.size - 1])
 }

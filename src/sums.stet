@@ -10,6 +10,8 @@ pub fn Giant.add(self, other: Giant, budget: Budget = Budget {}) -> Giant fails 
     result.value() == @value() + other.value() and result.fits(budget)
   }
 
+  decreases (@value() + other.value(), 4)
+
   match (@to_int(), other.to_int()) {
     (some(a), some(b)) if a <= Int.max_value() - b => Giant.of(a + b)
     // Without these two, the time to add 1 to a tower would double with each level.
@@ -48,6 +50,8 @@ fn difference(a: Giant, b: Giant, budget: Budget) -> Difference fails TooLarge {
     result.stands_for(a.value() - b.value()) and result.magnitude.fits(budget)
   }
 
+  decreases (a.value() + b.value(), 4)
+
   match (a.to_int(), b.to_int()) {
     (some(x), some(y)) => Difference { is_negative: x < y, magnitude: Giant.of((x - y).abs()) }
     (_, some(1)) => Difference { is_negative: false, magnitude: a.predecessor(budget) }
@@ -57,9 +61,12 @@ fn difference(a: Giant, b: Giant, budget: Budget) -> Difference fails TooLarge {
 }
 
 fn difference_by_runs(a: Giant, b: Giant, budget: Budget) -> Difference fails TooLarge {
+  proved require a.value() + b.value() > Int.max_value()
   claim if succeeds {
     result.stands_for(a.value() - b.value()) and result.magnitude.fits(budget)
   }
+
+  decreases (a.value() + b.value(), 3)
 
   Combined { runs, carry, a_high, b_high } = combine_low_bits(a, :minus, b, budget)
   if b_high.is_zero() and (carry == 0 or not a_high.is_zero()) {
@@ -98,6 +105,7 @@ spec fn apply(a: Int, operator: Operator, b: Int) -> Int {
 // Works through the columns until one operand has no bits left.
 fn combine_low_bits(a: Giant, operator: Operator, b: Giant, budget: Budget) -> Combined
     fails TooLarge {
+  proved require a.value() + b.value() > Int.max_value()
   claim if succeeds { result.a_high.value() == 0 or result.b_high.value() == 0 }
   claim if succeeds {
     with_runs(
@@ -106,13 +114,24 @@ fn combine_low_bits(a: Giant, operator: Operator, b: Giant, budget: Budget) -> C
     ) == apply(a.value(), operator, b.value())
   }
 
+  decreases (a.value() + b.value(), 2)
+
   var x = Split.before(a), y = Split.before(b), carry: Bit = 0
   var runs = List<Run>(), stored_runs = 0
   while x.refill() and y.refill() {
     invariant with_runs(apply(x.value(), operator, y.value() + carry), runs)
       == apply(a.value(), operator, b.value())
+    invariant x.is_whole_or_empty() and x.value() <= a.value()
+    invariant y.is_whole_or_empty() and y.value() <= b.value()
+    decreases x.value()
 
+    proof parts_are_smaller(x.high.value(), x.bit, x.length.value())
+    proof parts_are_smaller(y.high.value(), y.bit, y.length.value())
+    spec before = x.value()
+    prove x.length.value() + y.length.value() < a.value() + b.value()
     length = take_shorter_run(edit x, edit y, budget)
+    proof run_ends_with_its_bit(x.value(), x.bit, length.value())
+    prove 0 <= x.value() < before
 
     // Each length fits the budget, but together they could still fill memory.
     stored_runs += length.stored_runs()
@@ -135,6 +154,10 @@ fn combine_low_bits(a: Giant, operator: Operator, b: Giant, budget: Budget) -> C
   Combined { runs, carry, a_high: x.number(budget), b_high: y.number(budget) }
 }
 
+spec fn Split.is_whole_or_empty(self) -> Bool {
+  @length.value() == 0 or is_whole_run(@high.value(), @bit, @length.value())
+}
+
 // Returns a number's bits, with no run taken off yet.
 fn Split.before(take number: Giant) -> Split {
   claim result.value() == number.value()
@@ -155,6 +178,7 @@ fn Split.refill(edit self) -> Bool {
 
 fn Split.number(self, budget: Budget) -> Giant fails TooLarge {
   claim if succeeds { result.value() == @value() and result.fits(budget) }
+  decreases (@value(), 1)
 
   append_run(@high, @bit, @length, budget)
 }
@@ -172,6 +196,12 @@ fn take_shorter_run(edit x: Split, edit y: Split, budget: Budget) -> Giant fails
   claim if succeeds {
     with_run(y.value(), y.bit, result.value()) == (old y).value()
   }
+
+  claim if (old x).is_whole_or_empty() and (old y).is_whole_or_empty() {
+    x.is_whole_or_empty() and y.is_whole_or_empty()
+  }
+
+  decreases (x.length.value() + y.length.value(), 5)
 
   Difference { is_negative, magnitude } = difference(x.length, y.length, budget)
   taken = if is_negative {

@@ -13,15 +13,18 @@ spec fn with_term(high: Int, term: Term) -> Int {
   high * pow2(term.long_bits.value()) * pow2(term.short_bits) + term.coefficient.value()
 }
 
-// Adding the terms below `high`, from the last to the first, gives `total` and never goes below 0.
+// Adding the terms below `high`, from the last to the first, gives `total`. Each partial sum is at
+// least as great as the one before it, and as its own coefficient's magnitude.
 spec fn add_up_to(high: Int, terms: [Term], total: Int) -> Bool {
   top = terms.last() else return high == total
-  with_term(high, top) >= 0 and add_up_to(with_term(high, top), terms[..terms.size - 1], total)
+  with_term(high, top) >= max(high, top.coefficient.magnitude.value())
+    and add_up_to(with_term(high, top), terms[..terms.size - 1], total)
 }
 
 // Returns the number's terms, lowest first. Only the first one's coefficient can be 0.
 fn Giant.terms(self) -> List<Term> {
   claim result.size > 0 and add_up_to(0, result, @value())
+  claim result.size == 1 or every term in result { term.long_bits.depth() < @depth() }
 
   if @to_int() is some(word) {
     return [Term { coefficient: Integer.from_int(word), short_bits: 0, long_bits: Giant.of(0) }]
@@ -30,6 +33,7 @@ fn Giant.terms(self) -> List<Term> {
   var terms = List<Term>(), short_runs = List<Run>(), bit_below: Bit = 0, rest = self
   while not rest.is_zero() {
     invariant add_up_to(with_runs(rest.value(), short_runs) + bit_below, terms, @value())
+    invariant rest.depth() <= @depth() and every term in terms { term.long_bits.depth() < @depth() }
     decreases rest.value()
 
     Split { high, bit, length } = rest.split()
