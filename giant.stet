@@ -24,6 +24,7 @@ part src/terms
 part src/products
 part src/printing
 part proofs/form
+part proofs/budget
 part proofs/runs
 part proofs/sums
 part proofs/order
@@ -66,6 +67,10 @@ pub proof fn counting_never_sticks(number: Giant, budget: Budget) {
   claim if number.increment(budget) returns next { next != number and not identical(next, number) }
   claim if number.increment(budget) returns next and next.decrement(budget) returns back {
     identical(back, number)
+  }
+
+  claim if number.fits(budget) and number.increment(budget) returns next {
+    next.decrement(budget) succeeds
   }
 
   if number.increment(budget) returns next and next.decrement(budget) returns back {

@@ -29,6 +29,8 @@ TooLarge is Shown {
 
 // Returns whether the number is within the budget.
 pub fn Giant.fits(self, budget: Budget) -> Bool {
+  claim result == budget.holds(@value())
+
   @stored_runs() <= budget.max_runs and @depth() <= budget.max_depth
 }
 
@@ -46,4 +48,50 @@ fn Budget.admit(self, take number: Giant) -> Giant fails TooLarge {
 
   @check(number.stored_runs(), number.depth())
   number
+}
+
+// The number would be within the budget, if it were stored. Unlike `fits`, this can be asked of an
+// answer that was refused.
+pub spec fn Budget.holds(self, number: Int) -> Bool {
+  runs_to_store(number) <= @max_runs and depth_to_store(number) <= @max_depth
+}
+
+pub spec fn runs_to_store(number: Int) -> Int {
+  opaque
+
+  decreases number
+  claim result >= 0 and (result == 0) == (number <= Int.max_value())
+
+  if number <= Int.max_value() { return 0 }
+  runs_to_store(above_lowest_run(number)) + runs_to_store(lowest_run(number)) + 1
+}
+
+pub spec fn depth_to_store(number: Int) -> Int {
+  opaque
+
+  decreases number
+  claim result >= 0 and (result == 0) == (number <= Int.max_value())
+
+  if number <= Int.max_value() { return 0 }
+  max(depth_to_store(above_lowest_run(number)), depth_to_store(lowest_run(number)) + 1)
+}
+
+// How many equal bits a number ends with.
+pub spec fn lowest_run(number: Int) -> Int {
+  decreases number
+  claim 1 <= result <= max(1, number - 1)
+
+  if number > 0 and number / 2 % 2 == number % 2 { lowest_run(number / 2) + 1 } else { 1 }
+}
+
+// The number that's left without those bits.
+pub spec fn above_lowest_run(number: Int) -> Int {
+  decreases number
+  claim if number > 0 { 0 <= result < number }
+
+  if number > 0 and number / 2 % 2 == number % 2 {
+    above_lowest_run(number / 2)
+  } else {
+    number / 2
+  }
 }

@@ -18,6 +18,8 @@ type Node { high: Giant, bit: Bit, length: Giant, stored_runs: Size, depth: Dept
 
   claim @stored_runs == @high.stored_runs() + @length.stored_runs() + 1
   claim @depth == max(@high.depth(), @length.depth() + 1)
+  claim @stored_runs == runs_to_store(with_run(@high.value(), @bit, @length.value()))
+  claim @depth == depth_to_store(with_run(@high.value(), @bit, @length.value()))
 
 // The run isn't empty, and the bit above it is a different one.
 spec fn is_whole_run(high: Int, bit: Int, length: Int) -> Bool { length > 0 and high % 2 != bit }
@@ -89,12 +91,16 @@ fn Giant.lowest_bit(self) -> Bit {
 // Returns how many runs the number stores, with those of its lengths, and of theirs. The highest
 // runs of each count for nothing as far as they fit in an Int together.
 pub fn Giant.stored_runs(self) -> Size {
+  claim result == runs_to_store(@value())
+
   if @form is :node(node) { node.stored_runs } else { 0 }
 }
 
 // Returns how deeply the number's run lengths nest. That's 0 if it fits in an Int, and otherwise
 // one more than the depth of its deepest length.
 pub fn Giant.depth(self) -> DepthLimit {
+  claim result == depth_to_store(@value())
+
   if @form is :node(node) { node.depth } else { 0 }
 }
 
@@ -136,7 +142,9 @@ fn join(take high: Giant, bit: Bit, take length: Giant, budget: Budget) -> Giant
   }
 
   claim if succeeds { result.fits(budget) }
+  claim succeeds == budget.holds(with_run(high.value(), bit, length.value()))
 
+  proof room_for_a_run(high.value(), bit, length.value())
   if join_words(high, bit, length) is some(word) { return Giant.of(word) }
 
   stored_runs = high.stored_runs() + length.stored_runs() + 1
@@ -167,6 +175,8 @@ pub fn Giant.power_of_two(exponent: Giant, budget: Budget = Budget {}) -> Giant 
     result.value() == pow2(exponent.value()) and result.fits(budget)
   }
 
+  claim succeeds == budget.holds(pow2(exponent.value()))
+
   if exponent.is_zero() { Giant.of(1) } else { join(Giant.of(1), 0, exponent, budget) }
 }
 
@@ -176,10 +186,13 @@ pub fn Giant.tower(height: Word, budget: Budget = Budget {}) -> Giant fails TooL
     result.value() == tower_value(height) and result.fits(budget)
   }
 
+  claim succeeds == budget.holds(tower_value(height))
+
   var tower = Giant.of(1)
   for built in 0..height {
     invariant tower.value() == tower_value(built) and tower.fits(budget)
 
+    proof lower_tower_fits(built + 1, height, budget)
     tower = Giant.power_of_two(tower, budget)
   }
 
@@ -187,5 +200,7 @@ pub fn Giant.tower(height: Word, budget: Budget = Budget {}) -> Giant fails TooL
 }
 
 pub spec fn tower_value(height: Int) -> Int {
+  claim result > 0
+
   if height <= 0 { 1 } else { pow2(tower_value(height - 1)) }
 }

@@ -5,6 +5,7 @@ part of giant
 // Returns an ordinary big integer as a Giant. One with random bits has a run for every two of them.
 pub fn Giant.from_nat(nat: Nat, budget: Budget = Budget {}) -> Giant fails TooLarge {
   claim if succeeds { result.value() == nat.value() and result.fits(budget) }
+  claim succeeds == budget.holds(nat.value())
 
   if nat.is_zero() { return Giant.of(0) }
 
@@ -18,6 +19,8 @@ pub fn Giant.from_nat(nat: Nat, budget: Budget = Budget {}) -> Giant fails TooLa
     if Int(nat.has_bit(at)) == bit {
       length += 1
     } else {
+      proof higher_runs_fit(nat.value(), at, budget)
+      proof run_ends_with_its_bit(high.value(), bit, length)
       high = join(high, bit, Giant.of(length), budget)
       (bit, length) = (1 - bit, 1)
     }
