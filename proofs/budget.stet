@@ -55,3 +55,35 @@ proof fn higher_runs_fit(number: Int, at: Int, budget: Budget) {
   unfold runs_to_store(number / big.power(2, at))
   unfold depth_to_store(number / big.power(2, at))
 }
+
+proof fn room_for_bits(number: Int, bits: Int) {
+  require 0 < number < pow2(bits), bits <= Int.max_value()
+  decreases number
+  claim lowest_run(number) <= bits and 2 * above_lowest_run(number) <= number
+  claim runs_to_store(number) <= max(bits - 63, 0) and depth_to_store(number) <= 1
+
+  if number > 1 { room_for_bits(number / 2, bits - 1) }
+  if above_lowest_run(number) > 0 { room_for_bits(above_lowest_run(number), bits - 1) }
+  if bits <= 63 { pow2_grows(bits, 63) }
+  unfold runs_to_store(number)
+  unfold depth_to_store(number)
+}
+
+proof fn covered_number_fits(number: Int, budget: Budget) {
+  about budget.holds(number)
+  claim if budget.covers(number) {
+    budget.holds(number) and lowest_run(number) <= Int.max_value()
+  }
+
+  if budget.covers(number) and number > Int.max_value() {
+    room_for_bits(number, budget.max_runs + 63)
+  }
+}
+
+proof fn covered_run_is_short(split: Split, budget: Budget) {
+  require is_whole_run(split.high.value(), split.bit, split.length.value())
+  claim if budget.covers(split.value()) { split.length.value() <= Int.max_value() }
+
+  covered_number_fits(split.value(), budget)
+  lowest_run_is_found(split.high.value(), split.bit, split.length.value())
+}

@@ -45,7 +45,9 @@ fn Budget.check(self, runs: Int, depth: Int) fails TooLarge {
 fn Budget.admit(self, take number: Giant) -> Giant fails TooLarge {
   claim succeeds == number.fits(self)
   claim if succeeds { identical(result, number) }
+  claim if @covers(number.value()) { succeeds }
 
+  proof covered_number_fits(number.value(), self)
   @check(number.stored_runs(), number.depth())
   number
 }
@@ -54,6 +56,11 @@ fn Budget.admit(self, take number: Giant) -> Giant fails TooLarge {
 // answer that was refused.
 pub spec fn Budget.holds(self, number: Int) -> Bool {
   runs_to_store(number) <= @max_runs and depth_to_store(number) <= @max_depth
+}
+
+// The number has so few bits that the budget holds it and every smaller one, whatever their runs.
+pub spec fn Budget.covers(self, number: Int) -> Bool {
+  number <= Int.max_value() or (@max_depth > 0 and number < pow2(@max_runs + 63))
 }
 
 pub spec fn runs_to_store(number: Int) -> Int {

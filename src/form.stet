@@ -138,12 +138,13 @@ fn lowest_run_length(word: Word) -> Int {
 fn join(take high: Giant, bit: Bit, take length: Giant, budget: Budget) -> Giant fails TooLarge {
   proved require is_whole_run(high.value(), bit, length.value())
   claim if succeeds {
-    result.value() == with_run(high.value(), bit, length.value())
+    result.value() == with_run(high.value(), bit, length.value()) and result.fits(budget)
   }
 
-  claim if succeeds { result.fits(budget) }
   claim succeeds == budget.holds(with_run(high.value(), bit, length.value()))
+  claim if budget.covers(with_run(high.value(), bit, length.value())) { succeeds }
 
+  proof covered_number_fits(with_run(high.value(), bit, length.value()), budget)
   proof room_for_a_run(high.value(), bit, length.value())
   if join_words(high, bit, length) is some(word) { return Giant.of(word) }
 

@@ -25,6 +25,7 @@ pub fn Giant.runs(self) -> List<Run> {
 // Returns the number that has these runs, lowest first. They may be empty, and needn't alternate.
 pub fn Giant.from_runs(runs: [Run], budget: Budget = Budget {}) -> Giant fails TooLarge {
   claim if succeeds { result.value() == with_runs(0, runs) and result.fits(budget) }
+  claim if budget.covers(with_runs(0, runs)) { succeeds }
 
   append_runs(Giant.of(0), runs, budget)
 }
@@ -34,6 +35,7 @@ fn append_runs(take high: Giant, runs: [Run], budget: Budget) -> Giant fails Too
     result.value() == with_runs(high.value(), runs) and result.fits(budget)
   }
 
+  claim if budget.covers(with_runs(high.value(), runs)) { succeeds }
   decreases (with_runs(high.value(), runs), 1)
 
   spec whole = with_runs(high.value(), runs)
@@ -50,10 +52,14 @@ fn append_runs(take high: Giant, runs: [Run], budget: Budget) -> Giant fails Too
 // Puts `length` copies of `bit` below the bits of `high`. Unlike `join`, it takes any run.
 fn append_run(take high: Giant, bit: Bit, length: Giant, budget: Budget) -> Giant fails TooLarge {
   claim if succeeds {
-    result.value() == with_run(high.value(), bit, length.value())
+    result.value() == with_run(high.value(), bit, length.value()) and result.fits(budget)
   }
 
-  claim if succeeds { result.fits(budget) }
+  claim if budget.covers(with_run(high.value(), bit, length.value())) { succeeds }
+  claim if high.value() % 2 != bit {
+    succeeds == budget.holds(with_run(high.value(), bit, length.value()))
+  }
+
   decreases (with_run(high.value(), bit, length.value()), 0)
 
   if length.is_zero() or (high.is_zero() and bit == 0) { return budget.admit(high) }

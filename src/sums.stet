@@ -10,6 +10,7 @@ pub fn Giant.add(self, other: Giant, budget: Budget = Budget {}) -> Giant fails 
     result.value() == @value() + other.value() and result.fits(budget)
   }
 
+  claim if budget.covers(@value() + other.value()) { succeeds }
   decreases (@value() + other.value(), 4)
 
   match (@to_int(), other.to_int()) {
@@ -33,6 +34,7 @@ pub fn Giant.sub(self, other: Giant, budget: Budget = Budget {}) -> Giant
   }
 
   claim if @value() < other.value() { fails } else { never fails BelowZero }
+  claim if budget.covers(max(@value(), other.value())) { never fails TooLarge }
 
   gap = difference(self, other, budget)
   if gap.is_negative { fail BelowZero {} }
@@ -50,6 +52,7 @@ fn difference(a: Giant, b: Giant, budget: Budget) -> Difference fails TooLarge {
     result.stands_for(a.value() - b.value()) and result.magnitude.fits(budget)
   }
 
+  claim if budget.covers(max(a.value(), b.value())) { succeeds }
   decreases (a.value() + b.value(), 4)
 
   match (a.to_int(), b.to_int()) {
@@ -66,6 +69,7 @@ fn difference_by_runs(a: Giant, b: Giant, budget: Budget) -> Difference fails To
     result.stands_for(a.value() - b.value()) and result.magnitude.fits(budget)
   }
 
+  claim if budget.covers(max(a.value(), b.value())) { succeeds }
   decreases (a.value() + b.value(), 3)
 
   Combined { runs, carry, a_high, b_high } = combine_low_bits(a, :minus, b, budget)
@@ -106,6 +110,10 @@ spec fn apply(a: Int, operator: Operator, b: Int) -> Int {
 fn combine_low_bits(a: Giant, operator: Operator, b: Giant, budget: Budget) -> Combined
     fails TooLarge {
   proved require a.value() + b.value() > Int.max_value()
+  claim if succeeds {
+    result.a_high.value() <= a.value() and result.b_high.value() <= b.value()
+  }
+
   claim if succeeds { result.a_high.value() == 0 or result.b_high.value() == 0 }
   claim if succeeds {
     with_runs(
@@ -114,6 +122,7 @@ fn combine_low_bits(a: Giant, operator: Operator, b: Giant, budget: Budget) -> C
     ) == apply(a.value(), operator, b.value())
   }
 
+  claim if budget.covers(max(a.value(), b.value())) { succeeds }
   decreases (a.value() + b.value(), 2)
 
   var x = Split.before(a), y = Split.before(b), carry: Bit = 0
@@ -123,8 +132,11 @@ fn combine_low_bits(a: Giant, operator: Operator, b: Giant, budget: Budget) -> C
       == apply(a.value(), operator, b.value())
     invariant x.is_whole_or_empty() and x.value() <= a.value()
     invariant y.is_whole_or_empty() and y.value() <= b.value()
+    invariant if budget.covers(max(a.value(), b.value())) { stored_runs == 0 }
     decreases x.value()
 
+    proof covered_run_is_short(x, budget)
+    proof covered_run_is_short(y, budget)
     proof parts_are_smaller(x.high.value(), x.bit, x.length.value())
     proof parts_are_smaller(y.high.value(), y.bit, y.length.value())
     spec before = x.value()
@@ -178,6 +190,7 @@ fn Split.refill(edit self) -> Bool {
 
 fn Split.number(self, budget: Budget) -> Giant fails TooLarge {
   claim if succeeds { result.value() == @value() and result.fits(budget) }
+  claim if budget.covers(@value()) { succeeds }
   decreases (@value(), 1)
 
   append_run(@high, @bit, @length, budget)
@@ -201,6 +214,7 @@ fn take_shorter_run(edit x: Split, edit y: Split, budget: Budget) -> Giant fails
     x.is_whole_or_empty() and y.is_whole_or_empty()
   }
 
+  claim if max((old x).length.value(), (old y).length.value()) <= Int.max_value() { succeeds }
   decreases (x.length.value() + y.length.value(), 5)
 
   Difference { is_negative, magnitude } = difference(x.length, y.length, budget)

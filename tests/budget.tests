@@ -1,5 +1,6 @@
+import big { Nat }
 import giant { BelowZero, Budget, Giant, TooLarge }
-import ./samples { Length, Shape, build, nat_of }
+import ./samples { Length, Shape, build, giant_of, nat_of }
 
 test "counting and powers need just the room that their answer takes" (shape: Shape) {
   number = build(shape)
@@ -21,4 +22,15 @@ fn expect_no_spare_room(operation: fn(Budget) -> Giant fails TooLarge | BelowZer
     expect operation(Budget { max_runs: max_runs - 1 }) fails TooLarge
     expect operation(Budget { max_depth: max_depth - 1 }) fails TooLarge
   }
+}
+
+// The least budget that's promised to be enough for numbers with as many bits as this one.
+fn budget_for(largest: Nat) -> Budget {
+  Budget { max_runs: max(largest.bit_length() - 63, 0), max_depth: 1 }
+}
+
+test "a run for each bit is enough to add and subtract" (a: List<Length>, b: List<Length>) {
+  sum = nat_of(a).add(nat_of(b))
+  expect giant_of(a).add(giant_of(b), budget_for(sum)).sub(giant_of(a), budget_for(sum))
+    == giant_of(b)
 }
