@@ -87,3 +87,11 @@ proof fn covered_run_is_short(split: Split, budget: Budget) {
   covered_number_fits(split.value(), budget)
   lowest_run_is_found(split.high.value(), split.bit, split.length.value())
 }
+
+proof fn covered_bit_length_is_short(number: Int, bits: Int, budget: Budget) {
+  require has_bit_length(number, bits)
+  claim if budget.covers(number) { bits <= budget.max_runs + 63 }
+
+  pow2_grows(63, budget.max_runs + 63)
+  if bits > budget.max_runs + 63 { pow2_grows(budget.max_runs + 63, bits - 1) }
+}

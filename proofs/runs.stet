@@ -69,6 +69,15 @@ proof fn width_is_bit_length(runs: [Run]) {
   if runs.size > 0 { top_run_is_a_prefix(0, runs, 1) }
 }
 
+proof fn some_bits_are_left(number: Int, count: Int) {
+  require number / pow2(count) > 0
+  claim every size: Giant {
+    if has_bit_length(number, size.value()) { size.value() > count }
+  } by {
+    pow2_grows(size.value(), count)
+  }
+}
+
 proof fn width_is_smaller(runs: [Run]) {
   require are_whole_runs(0, runs), with_runs(0, runs) > 2
   claim width(runs) < with_runs(0, runs)

@@ -24,12 +24,12 @@ spec fn with_scaled_term(high: Int, term: Term, magnitude: Int) -> Int {
   if term.coefficient.negative { shifted - magnitude } else { shifted + magnitude }
 }
 
-proof fn scaling_a_term(scale: Int, high: Int, term: Term) {
+proof fn scaling_a_term(scale: Int, high: Int, term: Term, whole: Int) {
   spec magnitude = term.coefficient.magnitude.value()
   spec total = scale * with_term(high, term)
 
-  require scale >= 0, with_term(high, term) >= max(high, magnitude)
+  require scale >= 0, whole >= with_term(high, term) >= max(high, magnitude)
 
   claim with_scaled_term(scale * high, term, scale * magnitude) == total
-  claim total >= scale * high and total >= scale * magnitude >= 0
+  claim scale * whole >= total >= scale * magnitude >= 0
 }

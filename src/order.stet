@@ -9,16 +9,25 @@ pub fn Giant.bit_length(self, budget: Budget = Budget {}) -> Giant fails TooLarg
     has_bit_length(@value(), result.value()) and result.fits(budget)
   }
 
+  claim if budget.covers(@value()) { succeeds }
+
   runs = @runs()
   proof width_is_bit_length(runs)
+  proof covered_bit_length_is_short(@value(), width(runs), budget)
   total_length(runs, budget)
 }
 
 fn total_length(runs: [Run], budget: Budget) -> Giant fails TooLarge {
   claim if succeeds { result.value() == width(runs) and result.fits(budget) }
+  claim if budget.covers(width(runs)) { succeeds }
 
   var total = Giant.of(0)
-  for run in runs { total = total.add(run.length, budget) }
+  for at, run in runs {
+    invariant total.value() == width(runs[..at]) and total.fits(budget)
+
+    proof runs_can_be_cut(0, runs, at + 1)
+    total = total.add(run.length, budget)
+  }
 
   total
 }
@@ -28,6 +37,7 @@ fn total_length(runs: [Run], budget: Budget) -> Giant fails TooLarge {
 pub fn Giant.compare(self, other: Giant, budget: Budget = Budget {}) -> Int fails TooLarge {
   claim if succeeds { result == order(@value(), other.value()) }
   claim if @value() == other.value() or min(@value(), other.value()) <= Int.max_value() { succeeds }
+  claim if budget.covers(max(@value(), other.value())) { succeeds }
   decreases (@value(), 1)
 
   if self == other { return 0 }
@@ -46,10 +56,12 @@ pub spec fn order(a: Int, b: Int) -> Int {
 // Compares two different numbers, given their runs.
 fn compare_runs(a: [Run], b: [Run], budget: Budget) -> Int fails TooLarge {
   proved require are_whole_runs(0, a), are_whole_runs(0, b), with_runs(0, a) != with_runs(0, b)
-  proved require with_runs(0, a) > Int.max_value()
+  proved require min(with_runs(0, a), with_runs(0, b)) > Int.max_value()
   claim if succeeds { result == order(with_runs(0, a), with_runs(0, b)) }
+  claim if budget.covers(max(with_runs(0, a), with_runs(0, b))) { succeeds }
   decreases (with_runs(0, a), 0)
 
+  proof width_is_smaller(b)
   proof width_is_smaller(a)
   (a_width, b_width) = (total_length(a, budget), total_length(b, budget))
   if a_width != b_width {

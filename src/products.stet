@@ -10,6 +10,10 @@ pub fn Giant.mul(self, other: Giant, budget: Budget = Budget {}) -> Giant fails 
     result.value() == @value() * other.value() and result.fits(budget)
   }
 
+  // A partial product can have one more bit than the answer.
+  claim if budget.covers(2 * @value() * other.value()) { succeeds }
+  claim if @value() * other.value() <= Int.max_value() { succeeds }
+
   if @to_int() is some(a) and other.to_int() is some(b) and a.checked_mul(b) is some(product) {
     return Giant.of(product)
   }
@@ -39,13 +43,15 @@ fn Factor.times(self, other: Factor, budget: Budget) -> Giant fails TooLarge {
     result.value() == @number.value() * other.number.value() and result.fits(budget)
   }
 
+  claim if budget.covers(2 * @number.value() * other.number.value()) { succeeds }
+
   var product = Giant.of(0)
   spec var high = 0
   for at, term in reverse other.terms {
     invariant add_up_to(high, other.terms[..at], other.number.value())
     invariant product.value() == @number.value() * high and product.fits(budget)
 
-    proof scaling_a_term(@number.value(), high, term)
+    proof scaling_a_term(@number.value(), high, term, other.number.value())
     spec high = with_term(high, term)
     product = add_scaled_term(product, term, @times_nat(term.coefficient.magnitude, budget), budget)
   }
@@ -58,13 +64,15 @@ fn Factor.times_nat(self, nat: Nat, budget: Budget) -> Giant fails TooLarge {
     result.value() == @number.value() * nat.value() and result.fits(budget)
   }
 
+  claim if budget.covers(2 * @number.value() * nat.value()) { succeeds }
+
   var product = Giant.of(0)
   spec var high = 0
   for at, term in reverse @terms {
     invariant add_up_to(high, @terms[..at], @number.value())
     invariant product.value() == nat.value() * high and product.fits(budget)
 
-    proof scaling_a_term(nat.value(), high, term)
+    proof scaling_a_term(nat.value(), high, term, @number.value())
     spec high = with_term(high, term)
     scaled = Giant.from_nat(nat.mul(term.coefficient.magnitude), budget)
     product = add_scaled_term(product, term, scaled, budget)
@@ -79,6 +87,7 @@ fn add_scaled_term(high: Giant, term: Term, magnitude: Giant, budget: Budget) ->
   spec total = with_scaled_term(high.value(), term, magnitude.value())
   proved require total >= 0
   claim if succeeds { result.value() == total and result.fits(budget) }
+  claim if budget.covers(total + magnitude.value()) { succeeds }
 
   shifted = high.shl(term.long_bits, budget).shl(Giant.of(term.short_bits), budget)
   if term.coefficient.negative {

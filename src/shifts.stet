@@ -4,9 +4,10 @@ part of giant
 
 // Returns this number times 2^count.
 pub fn Giant.shl(self, count: Giant, budget: Budget = Budget {}) -> Giant fails TooLarge {
-  claim if succeeds {
-    result.value() == @value() * pow2(count.value()) and result.fits(budget)
-  }
+  spec product = @value() * pow2(count.value())
+  claim if succeeds { result.value() == product and result.fits(budget) }
+  claim if budget.covers(product) { succeeds }
+  claim if @value() % 2 == 1 { succeeds == budget.holds(product) }
 
   append_run(self, 0, count, budget)
 }
@@ -15,24 +16,37 @@ pub fn Giant.shl(self, count: Giant, budget: Budget = Budget {}) -> Giant fails 
 pub fn Giant.shr(self, count: Giant, budget: Budget = Budget {}) -> Giant fails TooLarge {
   spec quotient = @value() / pow2(count.value())
   claim if succeeds { result.value() == quotient and result.fits(budget) }
+  claim if budget.covers(@value()) { succeeds }
+
+  // A shift that drops every bit isn't refused, if the budget is enough to tell that it does.
+  claim if @bit_length(budget) returns size and size.compare(count, budget) returns sign {
+    sign > 0 or succeeds
+  }
 
   var rest = self, to_drop = count
   while not rest.is_zero() {
     invariant rest.value() / pow2(to_drop.value()) == quotient
+    invariant rest.value() <= @value() and to_drop.value() <= count.value()
     decreases rest.value()
 
     Split { high, bit, length } = rest.split()
+    proof covered_run_is_short(rest.split(), budget)
     left = difference(to_drop, length, budget) catch refusal {
       // What's left of the count can be far larger to store than either number, and isn't needed if
       // every bit is dropped. This isn't tested first, since it visits all the runs.
       bits = @bit_length(budget)
+      proof covered_bit_length_is_short(@value(), bits.value(), budget)
       if bits.compare(count, budget) > 0 { fail refusal }
       proof pow2_grows(bits.value(), count.value())
       return Giant.of(0)
     }
 
     proof shifting_a_run_out(high.value(), bit, length.value(), to_drop.value())
-    if left.is_negative { return join(high, bit, left.magnitude, budget) }
+    if left.is_negative {
+      proof some_bits_are_left(@value(), count.value())
+      return join(high, bit, left.magnitude, budget)
+    }
+
     (rest, to_drop) = (high, left.magnitude)
   }
 

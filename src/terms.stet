@@ -16,6 +16,8 @@ spec fn with_term(high: Int, term: Term) -> Int {
 // Adding the terms below `high`, from the last to the first, gives `total`. Each partial sum is at
 // least as great as the one before it, and as its own coefficient's magnitude.
 spec fn add_up_to(high: Int, terms: [Term], total: Int) -> Bool {
+  claim if result { high <= total }
+
   top = terms.last() else return high == total
   with_term(high, top) >= max(high, top.coefficient.magnitude.value())
     and add_up_to(with_term(high, top), terms[..terms.size - 1], total)

@@ -34,3 +34,50 @@ test "a run for each bit is enough to add and subtract" (a: List<Length>, b: Lis
   expect giant_of(a).add(giant_of(b), budget_for(sum)).sub(giant_of(a), budget_for(sum))
     == giant_of(b)
 }
+
+test "a run for each bit is enough to shift and compare" (lengths: List<Length>, count: u8) {
+  (number, distance) = (giant_of(lengths), Giant.of(count))
+  budget = budget_for(nat_of(lengths).shl(count))
+  shifted = number.shl(distance, budget)
+  expect shifted.shr(distance, budget) == number and number.compare(shifted, budget) <= 0
+  expect shifted.shr(Giant.tower(9), budget).is_zero()
+}
+
+test "a run for each bit, and one more, is enough to multiply" (a: List<Length>, b: List<Length>) {
+  product = nat_of(a).mul(nat_of(b))
+  expect giant_of(a).mul(giant_of(b), budget_for(product.shl(1))) == Giant.from_nat(product)
+}
+
+type Operation = add | sub | mul | shl | shr
+
+fn Operation.apply(self, a: Giant, b: Giant, budget: Budget) -> Giant {
+  match self {
+    :add => a.add(b, budget)
+    :sub => if a.compare(b, budget) < 0 { b.sub(a, budget) } else { a.sub(b, budget) }
+    :mul => a.mul(b, budget)
+    :shl => a.shl(b, budget)
+    :shr => a.shr(b, budget)
+  }
+}
+
+test "near towers, arithmetic is refused only if its answer doesn't fit" {
+  // This holds a few of these towers side by side, but not the sum of two.
+  budget = Budget { max_runs: 200 }
+  var numbers: List<Giant> = [Giant.of(0), Giant.of(1), Giant.of(5)]
+  for height in 28..=30 {
+    tower = Giant.tower(height)
+    numbers.extend([tower, tower.decrement(), tower.add(Giant.of(3)), tower.mul(Giant.of(3))])
+  }
+
+  operation = each(Operation.all)
+  for a in numbers {
+    for b in numbers {
+      answer = operation.apply(a, b, Budget {})
+      if answer.fits(budget) {
+        expect operation.apply(a, b, budget) == answer
+      } else {
+        expect operation.apply(a, b, budget) fails :runs(200)
+      }
+    }
+  }
+}
