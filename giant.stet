@@ -22,6 +22,7 @@ part src/shifts
 part src/order
 part src/terms
 part src/products
+part src/notation
 part src/printing
 part proofs/form
 part proofs/budget
@@ -29,6 +30,7 @@ part proofs/runs
 part proofs/sums
 part proofs/order
 part proofs/terms
+part proofs/notation
 
 // A natural number. It never changes, and a copy shares its memory.
 pub type Giant { form: Form }
@@ -76,4 +78,11 @@ pub proof fn counting_never_sticks(number: Giant, budget: Budget) {
   if number.increment(budget) returns next and next.decrement(budget) returns back {
     representation_is_unique(back, number)
   }
+}
+
+// Different numbers never print alike, so a number's text can stand for it as a key.
+pub proof fn text_tells_numbers_apart(a: Giant, b: Giant) {
+  claim (a.text() == b.text()) == (a == b)
+
+  if a == b { representation_is_unique(a, b) }
 }

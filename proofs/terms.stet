@@ -2,18 +2,18 @@
 
 part of giant
 
-spec fn coefficient_between(bit_below: Int, runs: [Run], bit_above: Int) -> Int {
-  with_runs(0, runs) + bit_below - bit_above * pow2(width(runs))
+spec fn coefficient_between(carried: Int, runs: [Run], bit_above: Int) -> Int {
+  with_runs(0, runs) + carried - bit_above * pow2(width(runs))
 }
 
-proof fn term_stands_for_its_runs(high: Int, bit_below: Bit, runs: [Run], above: Run) {
+proof fn term_stands_for_its_runs(high: Int, carried: Size, runs: [Run], above: Run) {
   spec number = with_runs(with_run(high, above.bit, above.length.value()), runs)
-  spec coefficient = coefficient_between(bit_below, runs, above.bit)
+  spec coefficient = coefficient_between(carried, runs, above.bit)
 
   require high >= 0, above.bit == 0 or above.length.value() > 0
 
-  claim number + bit_below >= max(high + above.bit, max(coefficient, -coefficient))
-  claim number + bit_below
+  claim number + carried >= max(high + above.bit, max(coefficient, -coefficient))
+  claim number + carried
     == (high + above.bit) * pow2(above.length.value()) * pow2(width(runs)) + coefficient
 
   runs_shift_what_is_above(with_run(high, above.bit, above.length.value()), runs)
@@ -32,4 +32,30 @@ proof fn scaling_a_term(scale: Int, high: Int, term: Term, whole: Int) {
 
   claim with_scaled_term(scale * high, term, scale * magnitude) == total
   claim scale * whole >= total >= scale * magnitude >= 0
+}
+
+spec fn exponent_above(terms: [Term]) -> Int {
+  claim result >= 0
+
+  top = terms.last() else return 0
+  exponent_above(terms[..terms.size - 1]) + top.short_bits + top.long_bits.value()
+}
+
+spec fn flat_sum(terms: [Term]) -> Int {
+  top = terms.last() else return 0
+  lower = terms[..terms.size - 1]
+  top.coefficient.value() * pow2(exponent_above(lower)) + flat_sum(lower)
+}
+
+proof fn terms_add_up_flat(high: Int, terms: [Term], total: Int) {
+  require add_up_to(high, terms, total)
+  decreases terms.size
+  claim high * pow2(exponent_above(terms)) + flat_sum(terms) == total
+
+  if terms.last() is some(top) {
+    lower = terms[..terms.size - 1]
+    terms_add_up_flat(with_term(high, top), lower, total)
+    pow2_of_sum(exponent_above(lower), top.short_bits)
+    pow2_of_sum(exponent_above(lower) + top.short_bits, top.long_bits.value())
+  }
 }

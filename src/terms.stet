@@ -23,18 +23,20 @@ spec fn add_up_to(high: Int, terms: [Term], total: Int) -> Bool {
     and add_up_to(with_term(high, top), terms[..terms.size - 1], total)
 }
 
-// Returns the number's terms, lowest first. Only the first one's coefficient can be 0.
-fn Giant.terms(self) -> List<Term> {
-  claim result.size > 0 and add_up_to(0, result, @value())
+// Returns the terms of the number plus `offset`, lowest first. Only the first one's coefficient can
+// be 0.
+fn Giant.terms(self, offset: Size = 0) -> List<Term> {
+  claim result.size > 0 and add_up_to(0, result, @value() + offset)
   claim result.size == 1 or every term in result { term.long_bits.depth() < @depth() }
 
   if @to_int() is some(word) {
-    return [Term { coefficient: Integer.from_int(word), short_bits: 0, long_bits: Giant.of(0) }]
+    coefficient = Integer.from_int(word).add_int(offset)
+    return [Term { coefficient, short_bits: 0, long_bits: Giant.of(0) }]
   }
 
-  var terms = List<Term>(), short_runs = List<Run>(), bit_below: Bit = 0, rest = self
+  var terms = List<Term>(), short_runs = List<Run>(), carried: Size = offset, rest = self
   while not rest.is_zero() {
-    invariant add_up_to(with_runs(rest.value(), short_runs) + bit_below, terms, @value())
+    invariant add_up_to(with_runs(rest.value(), short_runs) + carried, terms, @value() + offset)
     invariant rest.depth() <= @depth() and every term in terms { term.long_bits.depth() < @depth() }
     decreases rest.value()
 
@@ -43,29 +45,29 @@ fn Giant.terms(self) -> List<Term> {
     if length.to_int() is some(count) and count < long_run {
       short_runs.push(Run { bit, length })
     } else {
-      proof term_stands_for_its_runs(rest.value(), bit_below, short_runs, Run { bit, length })
-      terms.push(term_between(bit_below, short_runs, Run { bit, length }))
+      proof term_stands_for_its_runs(rest.value(), carried, short_runs, Run { bit, length })
+      terms.push(term_between(carried, short_runs, Run { bit, length }))
       short_runs.clear()
-      bit_below = bit
+      carried = bit
     }
   }
 
   nothing_above = Run { bit: 0, length: Giant.of(0) }
-  proof term_stands_for_its_runs(0, bit_below, short_runs, nothing_above)
-  terms.push(term_between(bit_below, short_runs, nothing_above))
+  proof term_stands_for_its_runs(0, carried, short_runs, nothing_above)
+  terms.push(term_between(carried, short_runs, nothing_above))
   terms
 }
 
 // Returns the term for the short runs between two long ones. A long run of ones is 2^n - 1, so it
 // adds 1 at the bottom of the term above it, and subtracts 1 at the top of the term below.
-fn term_between(bit_below: Bit, short_runs: [Run], above: Run) -> Term {
+fn term_between(carried: Size, short_runs: [Run], above: Run) -> Term {
   proved require width(short_runs) <= long_run * short_runs.size
-  claim result.coefficient.value() == coefficient_between(bit_below, short_runs, above.bit)
+  claim result.coefficient.value() == coefficient_between(carried, short_runs, above.bit)
   claim result.short_bits == width(short_runs) and result.long_bits.value() == above.length.value()
 
   bits = expand(short_runs)
   proof powers_agree(bits.width)
   lent = Integer.from_int(above.bit).shl(bits.width)
-  coefficient = bits.value.to_integer().add_int(bit_below).sub(lent)
+  coefficient = bits.value.to_integer().add_int(carried).sub(lent)
   Term { coefficient, short_bits: bits.width, long_bits: above.length }
 }
