@@ -38,6 +38,7 @@ fn try_deepest() {
   verify(less.add(Giant.of(1000), budget) == tall, "it adds and subtracts")
   verify(less.compare(next_tallest, budget) == 1, "it compares")
   verify(tall.mul(tall, budget).shr(next_tallest, budget) == tall, "it multiplies and shifts")
+  verify(tall.shr(tall, budget).is_zero(), "it can be shifted out")
   verify(is_refused(() => tall.add(next_tallest, budget)), "a sum with too many runs is refused")
   verify(is_refused(() => Giant.power_of_two(tall, budget)), "one more level is refused")
 }

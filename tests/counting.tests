@@ -34,3 +34,4 @@ test "adding one changes each number near a tower, and subtracting one brings it
 
 expect Giant.of(0).decrement() fails BelowZero {}
 expect Giant.tower(5).increment(Budget { max_runs: 1 }) fails :runs(1)
+expect "{BelowZero {}}" == "the result would be below zero"

@@ -78,6 +78,14 @@ test "a number is factored if the exponents of its flat sum are over the default
   expect "{number}" == "(2^({ones}) - 1)*2^({zeros})" and evaluate("{number}") == number
 }
 
+test "a sum stays flat until its exponents are deeper than the default budget" {
+  (budget, depth) = (Budget { max_depth: 502 }, each(500, 501))
+  tower = Giant.tower(depth + 4, budget)
+  text = "{Giant.of((1 << 40) + 1).shl(tower, budget)}"
+  expect text
+    == if depth == 500 { "2^({tower} + 40) + 2^({tower})" } else { "(2^40 + 1)*2^({tower})" }
+}
+
 test "a number that's deeper than the default budget prints" {
   number = Giant.tower(600, Budget { max_depth: 600 })
   expect "{number}" == "2^(".repeat(595) + "2^65536" + ")".repeat(595)
