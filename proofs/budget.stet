@@ -10,11 +10,7 @@ proof fn lowest_run_is_found(high: Int, bit: Bit, length: Int) {
 
   claim number > 0 and lowest_run(number) == length and above_lowest_run(number) == high
 
-  run_ends_with_its_bit(high, bit, length)
-  if length > 1 {
-    run_ends_with_its_bit(high, bit, length - 1)
-    lowest_run_is_found(high, bit, length - 1)
-  }
+  if length > 1 { lowest_run_is_found(high, bit, length - 1) }
 }
 
 proof fn room_for_a_run(high: Int, bit: Bit, length: Int) {
@@ -27,7 +23,6 @@ proof fn room_for_a_run(high: Int, bit: Bit, length: Int) {
   claim depth_to_store(number) == max(depth_to_store(high), depth_to_store(length) + stored)
 
   lowest_run_is_found(high, bit, length)
-  parts_are_smaller(high, bit, length)
 }
 
 proof fn lower_tower_fits(lower: Int, height: Int, budget: Budget) {
@@ -51,9 +46,6 @@ proof fn higher_runs_fit(number: Int, at: Int, budget: Budget) {
     higher_runs_fit(number, at - 1, budget)
     halving_a_quotient(number, at - 1)
   }
-
-  unfold runs_to_store(number / big.power(2, at))
-  unfold depth_to_store(number / big.power(2, at))
 }
 
 proof fn room_for_bits(number: Int, bits: Int) {
@@ -65,8 +57,6 @@ proof fn room_for_bits(number: Int, bits: Int) {
   if number > 1 { room_for_bits(number / 2, bits - 1) }
   if above_lowest_run(number) > 0 { room_for_bits(above_lowest_run(number), bits - 1) }
   if bits <= 63 { pow2_grows(bits, 63) }
-  unfold runs_to_store(number)
-  unfold depth_to_store(number)
 }
 
 proof fn covered_number_fits(number: Int, budget: Budget) {

@@ -79,27 +79,9 @@ proof fn reading_in_two_parts(start: Reader, first: [u8], second: [u8]) {
   }
 }
 
-proof fn reading_digits(start: Reader, digits: [u8]) {
-  require start.sum.position is :before_operand
-  require digits.size > 0, every byte in digits { '0' <= byte <= '9' }
-  decreases digits.size
-  claim start.after(digits) == Reader {
-    ..start,
-    sum: PartialSum { ..start.sum, operand: value_of_digits(digits, 10), position: :in_digits },
-  }
-
-  if digits.size > 1 { reading_digits(start, digits[..digits.size - 1]) }
-}
-
 proof fn digits_are_an_operand(digits: [u8]) {
   require digits.size > 0, every byte in digits { '0' <= byte <= '9' }
   claim is_operand(digits, value_of_digits(digits, 10))
-
-  prove every start: Reader {
-    reads_operand(start, start.after(digits), value_of_digits(digits, 10))
-  } by {
-    reading_digits(start, digits)
-  }
 }
 
 proof fn enclosed_sum_is_an_operand(text: [u8], number: Int) {
@@ -107,20 +89,7 @@ proof fn enclosed_sum_is_an_operand(text: [u8], number: Int) {
   claim is_operand("(" + text + ")", number)
 
   prove every start: Reader { reads_operand(start, start.after("(" + text + ")"), number) } by {
-    inside = start.step('(')
     reading_in_two_parts(start, "(", text)
-    prove start.after("(") == inside
-    prove reads_sum(inside, inside.after(text), number)
-    prove start.after("(" + text + ")") == inside.after(text).step(')')
-  }
-}
-
-proof fn operand_is_a_product(text: [u8], number: Int) {
-  require is_operand(text, number)
-  claim is_product(text, number)
-
-  prove every start: Reader { reads_product(start, start.after(text), number) } by {
-    prove reads_operand(start, start.after(text), number)
   }
 }
 
@@ -131,31 +100,13 @@ proof fn power_is_a_product(exponent: [u8], number: Int) {
   prove every start: Reader {
     reads_product(start, start.after("2^" + exponent), pow2(number))
   } by {
-    middle = start.step('2').step('^')
     reading_in_two_parts(start, "2^", exponent)
-    prove start.after("2^") == middle
-    prove reads_operand(middle, middle.after(exponent), number)
   }
 }
 
 proof fn product_is_a_sum(text: [u8], number: Int) {
   require is_product(text, number)
   claim is_sum(text, number)
-
-  prove reads_product(Reader {}, Reader {}.after(text), number)
-  prove every start: Reader { reads_sum(start, start.after(text), number) } by {
-    prove reads_product(start, start.after(text), number)
-  }
-}
-
-proof fn product_makes_a_multiplier(text: [u8], number: Int) {
-  require is_product(text, number)
-  claim is_multiplier(text + "*", number)
-
-  prove every start: Reader { reads_multiplier(start, start.after(text + "*"), number) } by {
-    prove reads_product(start, start.after(text), number)
-    prove start.after(text + "*") == start.after(text).step('*')
-  }
 }
 
 proof fn multiplier_scales_a_product(multiplier: [u8], scale: Int, text: [u8], number: Int) {
@@ -165,10 +116,7 @@ proof fn multiplier_scales_a_product(multiplier: [u8], scale: Int, text: [u8], n
   prove every start: Reader {
     reads_product(start, start.after(multiplier + text), scale * number)
   } by {
-    middle = start.after(multiplier)
     reading_in_two_parts(start, multiplier, text)
-    prove reads_multiplier(start, middle, scale)
-    prove reads_product(middle, middle.after(text), number)
   }
 }
 
@@ -200,13 +148,8 @@ proof fn tail_extends_a_sum(text: [u8], number: Int, tail: [u8], more: Int) {
   claim is_sum(text + tail, number + more)
 
   prove every start: Reader { reads_sum(start, start.after(text + tail), number + more) } by {
-    middle = start.after(text)
     reading_in_two_parts(start, text, tail)
-    prove reads_sum(start, middle, number)
-    prove reads_tail(middle, middle.after(tail), more)
   }
-
-  prove reads_sum(Reader {}, Reader {}.after(text + tail), number + more)
 }
 
 proof fn tail_extends_a_tail(text: [u8], number: Int, tail: [u8], more: Int) {
@@ -214,16 +157,8 @@ proof fn tail_extends_a_tail(text: [u8], number: Int, tail: [u8], more: Int) {
   claim is_tail(text + tail, number + more)
 
   prove every start: Reader { reads_tail(start, start.after(text + tail), number + more) } by {
-    middle = start.after(text)
     reading_in_two_parts(start, text, tail)
-    prove reads_tail(start, middle, number)
-    prove reads_tail(middle, middle.after(tail), more)
   }
-}
-
-proof fn empty_text_changes_nothing() {
-  claim is_multiplier("", 1)
-  claim is_tail("", 0)
 }
 
 proof fn factored_term_is_a_sum(
@@ -243,7 +178,6 @@ proof fn factored_term_is_a_sum(
   pow2_of_sum(term.long_bits.value(), term.short_bits)
   multiplier_scales_a_product(multiplier, high, power, scale)
   product_is_a_sum(multiplier + power, high * scale)
-  tail_extends_a_sum(multiplier + power, high * scale, constant, term.coefficient.value())
 }
 
 proof fn enclosed_sum_makes_a_multiplier(text: [u8], number: Int) {
@@ -251,8 +185,6 @@ proof fn enclosed_sum_makes_a_multiplier(text: [u8], number: Int) {
   claim is_multiplier("(" + text + ")*", number)
 
   enclosed_sum_is_an_operand(text, number)
-  operand_is_a_product("(" + text + ")", number)
-  product_makes_a_multiplier("(" + text + ")", number)
 }
 
 proof fn flat_term_extends_a_tail(lower: [Term], term: Term, product: [u8], tail: [u8]) {

@@ -73,8 +73,6 @@ proof fn some_bits_are_left(number: Int, count: Int) {
   require number / pow2(count) > 0
   claim every size: Giant {
     if has_bit_length(number, size.value()) { size.value() > count }
-  } by {
-    pow2_grows(size.value(), count)
   }
 }
 

@@ -47,7 +47,6 @@ fn Budget.admit(self, take number: Giant) -> Giant fails TooLarge {
   claim if succeeds { identical(result, number) }
   claim if @covers(number.value()) { succeeds }
 
-  proof covered_number_fits(number.value(), self)
   @check(number.stored_runs(), number.depth())
   number
 }

@@ -53,7 +53,6 @@ fn Giant.ripple_through(self, bit: Bit, budget: Budget) -> Giant fails TooLarge 
   if @lowest_bit() != bit { return @flip_lowest_bit(budget) }
   low = @split()
   spec flipped = low.high.value() + 2 * bit - 1
-  prove with_run(flipped, 1 - bit, low.length.value()) == answer
   proof room_for_a_run(flipped, 1 - bit, low.length.value())
   join(low.high.flip_lowest_bit(budget), 1 - bit, low.length, budget)
 }
@@ -79,7 +78,6 @@ fn Giant.flip_lowest_bit(self, budget: Budget) -> Giant fails TooLarge {
   proof {
     upper = with_run(high.value(), bit, length.value() - 1)
     prove with_run(upper, 1 - bit, 1) == answer
-    run_ends_with_its_bit(high.value(), bit, length.value() - 1)
     room_for_a_run(upper, 1 - bit, 1)
     room_for_a_run(high.value(), bit, length.value() - 1)
   }

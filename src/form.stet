@@ -144,7 +144,6 @@ fn join(take high: Giant, bit: Bit, take length: Giant, budget: Budget) -> Giant
   claim succeeds == budget.holds(with_run(high.value(), bit, length.value()))
   claim if budget.covers(with_run(high.value(), bit, length.value())) { succeeds }
 
-  proof covered_number_fits(with_run(high.value(), bit, length.value()), budget)
   proof room_for_a_run(high.value(), bit, length.value())
   if join_words(high, bit, length) is some(word) { return Giant.of(word) }
 

@@ -35,10 +35,7 @@ pub fn Giant.to_nat(self, max_bits: Size) -> Nat? {
   claim if result is some(nat) { nat.value() == @value() }
 
   runs = @runs()
-  proof {
-    width_is_bit_length(runs)
-    if width(runs) <= max_bits { pow2_grows(width(runs), max_bits) }
-  }
+  proof width_is_bit_length(runs)
 
   if has_width_within(runs, max_bits) { expand(runs).value } else { none }
 }

@@ -23,10 +23,11 @@ fn flat_text(number: Giant, room: Size) -> Text? {
 
   terms = number.terms()
   top = terms.size - 1
-  proof empty_text_changes_nothing()
   var pieces = List<Text>(), left: Size = room, exponent = Giant.of(0)
   for at, term in terms[..top] {
     invariant left <= room and exponent.value() == exponent_above(terms[..at])
+
+    // The pieces so far, highest first, spell the sum of the lower terms.
     invariant is_tail(last_to_first(pieces), flat_sum(terms[..at]))
 
     if not term.coefficient.is_zero() {
@@ -112,12 +113,7 @@ fn digits_text(nat: Nat) -> Text {
   claim is_product(result, nat.value()) and is_sum(result, nat.value())
 
   digits = nat.decimal()
-  proof {
-    decimal_back(nat.value())
-    digits_are_an_operand(digits)
-    operand_is_a_product(digits, nat.value())
-    product_is_a_sum(digits, nat.value())
-  }
+  proof digits_are_an_operand(digits)
 
   digits
 }
@@ -127,8 +123,6 @@ fn multiplier_text(nat: Nat) -> Text {
   claim is_multiplier(result, nat.value())
 
   digits = digits_text(nat)
-  proof product_makes_a_multiplier(digits, nat.value())
-  proof empty_text_changes_nothing()
   if nat.to_u64() == 1 { "" } else { digits + "*" }
 }
 
@@ -136,7 +130,6 @@ fn multiplier_text(nat: Nat) -> Text {
 fn constant_text(constant: Integer) -> Text {
   claim is_tail(result, constant.value())
 
-  proof empty_text_changes_nothing()
   if constant.is_zero() { return "" }
   digits = digits_text(constant.magnitude)
   proof signed_product_is_a_tail(constant.negative, digits, constant.magnitude.value())
@@ -151,7 +144,6 @@ fn power_text(exponent: Str) -> Text {
   if exponent.bytes.all(byte => byte.is_digit()) {
     proof {
       digits_are_an_operand(exponent)
-      reading_digits(Reader {}, exponent)
       power_is_a_product(exponent, count)
     }
 
@@ -159,7 +151,6 @@ fn power_text(exponent: Str) -> Text {
   }
 
   proof enclosed_sum_is_an_operand(exponent, count)
-  proof power_is_a_product("(" + exponent + ")", count)
   "2^({exponent})"
 }
 
