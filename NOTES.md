@@ -5,6 +5,7 @@
   with a default, that limits how many runs a number stores and how deeply their lengths nest.
 - Does the budget cover only an operation's result? Here it also covers the numbers that are worked
   out on the way, since they take memory too. So a call may be refused though its answer would fit.
+  README.md has an example under "The budget".
 - SPEC.md doesn't say what a subtraction below zero does. Here it's refused.
 
 ## What must always hold
@@ -14,6 +15,10 @@
 4. No operation gives me a number that's over my budget. It's refused instead.
 5. I never get an answer for a subtraction that goes below zero.
 6. What's printed is exactly the number.
+7. I'm never told that a call is too large if no number that I give it or would get has more bits
+   than `max_runs`, unless `max_depth` is 0. Adding or subtracting one by `increment` or `decrement` is
+   too large only if the answer is.
+8. Every call ends.
 
 ## Other rules
 - A number or a length below 2^63 is stored as one machine word, which is where the nesting ends.

@@ -49,29 +49,55 @@ it, would be over that budget, the call fails with `TooLarge`, which names the l
 Lengths are distances between bits, so they can be less regular than the number looks. The sum of
 towers of heights n and n - 1 has about n²/2 runs, and the default budget holds it up to n = 449.
 
+So a call can be refused though its answer would fit. Take `x = tower(481).decrement().shl(tower(479))`,
+which stores only 953 runs. Its bit length is such a sum, and by default `x.compare(tower(6))`,
+`x.shr(x)` and `x.mul(x)` are all refused. With a `max_runs` of 2,000,000 they give their answers.
+
 The budget limits size and not time. A typical decrement takes about 40 ns, and adding two numbers with
 50,000 short runs takes 5 ms. Multiplying takes a step for each pair of long runs: 3 s for two
 numbers with 2,000 each, and minutes for tens of thousands.
 
 ## What's proved
 
-These hold for numbers of every size, including those that no test could write out.
+These hold for numbers of every size, including those that no test could write out. They take the
+claims of Stet's own `big` and standard library as given.
 
 - Each call above that makes, counts, does arithmetic on, compares, looks at or converts a number
   gives the exact mathematical answer, whenever it gives one.
 - A number has only one representation, and `==` is true just when two numbers are the same.
-- Adding one changes a number, and subtracting one from the result brings it back.
+- Adding one changes a number. Subtracting one from the result brings it back, and isn't refused if
+  the first number fits the budget.
 - No call that takes a budget returns a number that's over it.
 - A subtraction that would go below zero fails, and no other fails with `BelowZero`.
+- What's printed is a well-formed expression whose value is exactly the number, so no two numbers
+  print alike. src/notation.stet defines how the text is read.
 - `to_int` and `to_nat` give none only for a number that doesn't fit.
-- `compare` is never refused if the numbers are equal, or if either fits in an Int.
+- Every call ends, and no index, overflow or other check in this package's code can fail. That leaves
+  out running out of stack or memory, and checks inside `big` and the standard library.
+
+A call is proved not to fail with `TooLarge` in the cases below. A number is *ordinary* here if it has
+at most `max_runs` + 63 bits, which is 100,063 by default, or at most 63 if `max_depth` is 0.
+
+| Call | It's never too large if |
+|-|-|
+| `increment`, `decrement`, `power_of_two`, `tower`, `from_nat` | the answer fits the budget |
+| `add`, `from_runs` | the answer is ordinary |
+| `sub` | both numbers are ordinary |
+| `mul` | twice the answer is ordinary, or the answer fits in an Int |
+| `a.shl(n)` | the answer is ordinary, or `a` is odd and the answer fits the budget |
+| `a.shr(n)` | `a` is ordinary, or the answer is 0 and `a.bit_length().compare(n)` isn't refused on that budget |
+| `bit_length` | the number is ordinary |
+| `compare` | both numbers are ordinary, they're equal, or either fits in an Int |
 
 ## What's only tested
 
-- That what's printed has the number's value, and is short. Tests read it back and compare.
-- That calls do give an answer: that they end, don't panic, and aren't refused without need. Tests
-  compare them with ordinary big integers, try the laws of arithmetic on towers, and run the widest
-  and deepest numbers.
+- That other calls on giant numbers give an answer. Tests try the laws of arithmetic on them, and
+  that on numbers such as a tower plus 3, or times 3, arithmetic is refused only if its answer doesn't
+  fit. That isn't so of every number, as "The budget" shows.
+- Which form a number prints in, and that it's short. Tests try both sides of each edge between digits,
+  a flat sum and a factored one.
+- That the stack is enough. A script runs the widest and deepest numbers. Every recursive call checks
+  the stack at run time, and the 4 unproved guards that `stet add` reports are among those checks.
 
 It's checked at run time that an Int given to `of` or `tower` isn't negative, that a run's bit is 0
 or 1, and that limits are in range. A caller that breaks one of those panics.

@@ -60,6 +60,7 @@ fn Giant.terms(self, offset: Size = 0) -> List<Term> {
 
 // Returns the term for the short runs between two long ones. A long run of ones is 2^n - 1, so it
 // adds 1 at the bottom of the term above it, and subtracts 1 at the top of the term below.
+// `carried` is that 1 from the run below, or for the lowest term, the offset.
 fn term_between(carried: Size, short_runs: [Run], above: Run) -> Term {
   proved require width(short_runs) <= long_run * short_runs.size
   claim result.coefficient.value() == coefficient_between(carried, short_runs, above.bit)

@@ -81,3 +81,11 @@ test "near towers, arithmetic is refused only if its answer doesn't fit" {
     }
   }
 }
+
+test "a number whose bit length is over the default budget can be used with a larger one" {
+  (ones, zeros) = (Giant.tower(481).decrement(), Giant.tower(479))
+  (number, budget) = (ones.shl(zeros), Budget { max_runs: 2_000_000 })
+  expect number.bit_length() fails :runs(100_000)
+  expect number.compare(Giant.tower(6), budget) == 1 and number.shr(number, budget).is_zero()
+  expect number.mul(number, budget) == ones.mul(ones).shl(zeros.add(zeros))
+}
