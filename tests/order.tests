@@ -1,5 +1,5 @@
 import giant { Budget, Giant }
-import ./samples { Length, Shape, build, giant_of, nat, nat_of }
+import ./samples { Length, Shape, alternating, build, giant_of, nat, nat_of }
 
 test "order and bit length agree with ordinary integers" (a: List<Length>, b: List<Length>) {
   expect giant_of(a).compare(giant_of(b)) == nat_of(a).compare(nat_of(b))
@@ -22,6 +22,11 @@ test "even the tallest towers are ordered by height" {
   (a, b) = (each(0, 4, 5, 6, 100, 503, 504), each(0, 4, 5, 6, 100, 503, 504))
   expect Giant.tower(a).compare(Giant.tower(b)) == (a - b).sign()
   expect Giant.tower(a).decrement().compare(Giant.tower(b)) == if a <= b { -1 } else { 1 }
+}
+
+test "a number whose runs keep growing is compared within a test's limits" {
+  number = alternating(List.filled_by(20_000, at => Giant.power_of_two(Giant.of(2 * at))))
+  expect number.compare(number.increment()) == -1
 }
 
 expect Giant.tower(9).bit_length() == Giant.tower(8).increment()

@@ -35,13 +35,13 @@ pub fn build(shape: Shape) -> Giant {
   match shape {
     :plain(length) => Giant.of(count_of(length))
     :tower(height) => Giant.tower(3 + height)
-    :runs(lengths) => {
-      var runs = List<Run>()
-      for at, length in lengths {
-        runs.push(Run { bit: (lengths.size - at) % 2, length: build(length) })
-      }
-
-      Giant.from_runs(runs)
-    }
+    :runs(lengths) => alternating(lengths.map(build))
   }
+}
+
+// Returns the number whose runs have these lengths, lowest first, with ones at the top.
+pub fn alternating(lengths: [Giant]) -> Giant {
+  Giant.from_runs(List.filled_by(lengths.size, at => {
+    Run { bit: (lengths.size - at) % 2, length: lengths[at] }
+  }))
 }
