@@ -1,3 +1,4 @@
+import big { Nat }
 import giant { Budget, Giant }
 import ./samples { Length, Shape, alternating, build, giant_of, nat, nat_of }
 
@@ -27,6 +28,18 @@ test "even the tallest towers are ordered by height" {
 test "a number whose runs keep growing is compared within a test's limits" {
   number = alternating(List.filled_by(20_000, at => Giant.power_of_two(Giant.of(2 * at))))
   expect number.compare(number.increment()) == -1
+}
+
+// A step for each pair of these runs would take minutes, which is over a test's limit.
+test "many long runs are measured quickly, whatever their order" {
+  // Each stride is prime to the count. They give rising, falling and scattered lengths.
+  count = 20_000
+  (stride, digit) = (each(1, count - 1, 7919), each(1, 3))
+  lengths = List.filled_by(count, at => Giant.of(digit).shl(Giant.of(at * stride % count * 3)))
+
+  bits = Nat.parse_radix("{digit}".repeat(count), 8, count) else panic("those are octal digits")
+  expect alternating(lengths).bit_length() == Giant.from_nat(bits)
+  expect alternating(lengths).compare(Giant.power_of_two(Giant.from_nat(bits))) == -1
 }
 
 expect Giant.tower(9).bit_length() == Giant.tower(8).increment()
