@@ -17,19 +17,19 @@ pub fn Giant.bit_length(self, budget: Budget = Budget {}) -> Giant fails TooLarg
   total_length(runs, budget)
 }
 
+// This goes by halves. A running total can gain runs with each length, and each addition would then
+// visit them all.
 fn total_length(runs: [Run], budget: Budget) -> Giant fails TooLarge {
   claim if succeeds { result.value() == width(runs) and result.fits(budget) }
   claim if budget.covers(width(runs)) { succeeds }
+  decreases runs.size
 
-  var total = Giant.of(0)
-  for at, run in runs {
-    invariant total.value() == width(runs[..at]) and total.fits(budget)
+  if runs.is_empty() { return Giant.of(0) }
+  if runs is [run] { return budget.admit(run.length) }
 
-    proof runs_can_be_cut(0, runs, at + 1)
-    total = total.add(run.length, budget)
-  }
-
-  total
+  middle = runs.size / 2
+  proof runs_can_be_cut(0, runs, middle)
+  total_length(runs[..middle], budget).add(total_length(runs[middle..], budget), budget)
 }
 
 // Returns -1, 0 or 1, as this number is less than, equal to or greater than `other`. It takes a
