@@ -25,6 +25,21 @@ test "even the tallest towers are ordered by height" {
   expect Giant.tower(a).decrement().compare(Giant.tower(b)) == if a <= b { -1 } else { 1 }
 }
 
+test "a number whose bit length is over the budget is compared with far and near ones" {
+  number = Giant.tower(481).decrement().shl(Giant.tower(479))
+  expect number.bit_length() fails :runs(100_000)
+
+  (less, greater) = each(
+    (Giant.tower(6), number),
+    (Giant.tower(479), number),
+    (number, Giant.tower(483)),
+    (number, number.increment()),
+    (number, number.add(number)),
+  )
+
+  expect less.compare(greater) == -1 and greater.compare(less) == 1
+}
+
 test "a number whose runs keep growing is compared within a test's limits" {
   number = alternating(List.filled_by(20_000, at => Giant.power_of_two(Giant.of(2 * at))))
   expect number.compare(number.increment()) == -1
