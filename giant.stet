@@ -80,6 +80,13 @@ pub proof fn counting_never_sticks(number: Giant, budget: Budget) {
   }
 }
 
+// Two numbers that can be subtracted can be compared, from either side and on the same budget.
+pub proof fn difference_settles_order(a: Giant, b: Giant, budget: Budget) {
+  claim if a.sub(b, budget) succeeds {
+    a.compare(b, budget) succeeds and b.compare(a, budget) succeeds
+  }
+}
+
 // Different numbers never print alike, so a number's text can stand for it as a key.
 pub proof fn text_tells_numbers_apart(a: Giant, b: Giant) {
   claim (a.text() == b.text()) == (a == b)

@@ -38,6 +38,7 @@ pub fn Giant.compare(self, other: Giant, budget: Budget = Budget {}) -> Int fail
   claim if succeeds { result == order(@value(), other.value()) }
   claim if @value() == other.value() or min(@value(), other.value()) <= Int.max_value() { succeeds }
   claim if budget.covers(max(@value(), other.value())) { succeeds }
+  claim if (@depth() - other.depth()).abs() >= 2 { succeeds }
   decreases (@value(), 1)
 
   if self == other { return 0 }
