@@ -50,7 +50,7 @@ Lengths are distances between bits, so they can be less regular than the number 
 towers of heights n and n - 1 has about n²/2 runs, and the default budget holds it up to n = 449.
 
 So a call can be refused though its answer would fit. Take `x = tower(481).decrement().shl(tower(479))`,
-which stores only 953 runs. Its bit length is such a sum, and by default `x.compare(tower(6))`,
+which stores only 953 runs. Its bit length is such a sum, and by default `x.compare(tower(481))`,
 `x.shr(x)` and `x.mul(x)` are all refused. With a `max_runs` of 2,000,000 they give their answers.
 
 The budget limits size and not time. A typical decrement takes about 40 ns, and adding two numbers with
@@ -87,7 +87,7 @@ at most `max_runs` + 63 bits, which is 100,063 by default, or at most 63 if `max
 | `a.shl(n)` | the answer is ordinary, or `a` is odd and the answer fits the budget |
 | `a.shr(n)` | `a` is ordinary, or the answer is 0 and `a.bit_length().compare(n)` isn't refused on that budget |
 | `bit_length` | the number is ordinary |
-| `compare` | both numbers are ordinary, they're equal, or either fits in an Int |
+| `compare` | both numbers are ordinary, they're equal, either fits in an Int, their depths differ by 2 or more, or `sub` gives their difference on that budget |
 
 ## What's only tested
 

@@ -1,5 +1,5 @@
-// Comparison. It doesn't subtract, since the difference of two towers has far more runs than
-// either.
+// Comparison. It subtracts only as a last resort, since the difference of two towers has far more
+// runs than either.
 
 part of giant
 
@@ -39,14 +39,37 @@ pub fn Giant.compare(self, other: Giant, budget: Budget = Budget {}) -> Int fail
   claim if @value() == other.value() or min(@value(), other.value()) <= Int.max_value() { succeeds }
   claim if budget.covers(max(@value(), other.value())) { succeeds }
   claim if (@depth() - other.depth()).abs() >= 2 { succeeds }
-  decreases (@value(), 1)
 
-  if self == other { return 0 }
-  match (@to_int(), other.to_int()) {
-    (some(a), some(b)) => if a < b { -1 } else { 1 }
+  compare_by_size(self, other, budget) catch _ {
+    // Their bit lengths can be over the budget when their difference isn't. That can take more room
+    // to find from one side than from the other.
+    is_less = difference(self, other, budget).is_negative catch _ {
+      not difference(other, self, budget).is_negative
+    }
+
+    if is_less { -1 } else { 1 }
+  }
+}
+
+fn compare_by_size(a: Giant, b: Giant, budget: Budget) -> Int fails TooLarge {
+  claim if succeeds { result == order(a.value(), b.value()) }
+  claim if a.value() == b.value() or min(a.value(), b.value()) <= Int.max_value() { succeeds }
+  claim if budget.covers(max(a.value(), b.value())) { succeeds }
+  claim if (a.depth() - b.depth()).abs() >= 2 { succeeds }
+  decreases (a.value(), 1)
+
+  if a == b { return 0 }
+  if (a.depth() - b.depth()).abs() >= 2 {
+    proof much_deeper_is_much_greater(a, b)
+    proof much_deeper_is_much_greater(b, a)
+    return (a.depth() - b.depth()).sign()
+  }
+
+  match (a.to_int(), b.to_int()) {
+    (some(x), some(y)) => if x < y { -1 } else { 1 }
     (some(_), none) => -1
     (none, some(_)) => 1
-    (none, none) => compare_runs(@runs(), other.runs(), budget)
+    (none, none) => compare_runs(a.runs(), b.runs(), budget)
   }
 }
 
@@ -71,7 +94,7 @@ fn compare_runs(a: [Run], b: [Run], budget: Budget) -> Int fails TooLarge {
       wider_is_greater(b, a)
     }
 
-    return a_width.compare(b_width, budget)
+    return compare_by_size(a_width, b_width, budget)
   }
 
   // Their tops line up, so the highest runs that differ decide.
@@ -89,6 +112,6 @@ fn compare_runs(a: [Run], b: [Run], budget: Budget) -> Int fails TooLarge {
 
   proof longer_top_run_decides(common, a[..=i], b[..=j])
   proof longer_top_run_decides(common, b[..=j], a[..=i])
-  by_length = a[i].length.compare(b[j].length, budget)
+  by_length = compare_by_size(a[i].length, b[j].length, budget)
   if a[i].bit == 1 { by_length } else { -by_length }
 }
