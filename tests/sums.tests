@@ -39,6 +39,11 @@ test "tall towers of different heights can be added and taken apart" {
   expect a.add(b).sub(a) == b and a.sub(b).add(b) == a
 }
 
+test "taking away a taller tower is below zero, however large the gap would be" {
+  expect Giant.tower(479).sub(Giant.tower(480)) fails BelowZero {}
+  expect Giant.of(each(0, 1, 5)).sub(Giant.tower(9), Budget { max_runs: 4 }) fails BelowZero {}
+}
+
 test "under any budget, a sum is exact or is refused" (first: Shape, second: Shape, max_runs: u8) {
   (a, b) = (build(first), build(second))
   total = a.add(b, Budget { max_runs }) catch :runs(limit) {
