@@ -36,6 +36,9 @@ pub fn Giant.sub(self, other: Giant, budget: Budget = Budget {}) -> Giant
   claim if @value() < other.value() { fails } else { never fails BelowZero }
   claim if budget.covers(max(@value(), other.value())) { never fails TooLarge }
 
+  // The budget isn't blamed for a result below zero, if it's enough to tell which is greater.
+  claim if @value() < other.value() and @compare(other, budget) succeeds { fails BelowZero }
+
   gap = difference(self, other, budget)
   if gap.is_negative { fail BelowZero {} }
   gap.magnitude
