@@ -13,7 +13,8 @@
 2. A number has just one representation, however I arrived at it.
 3. Adding one always changes a number, and taking one away again brings it back.
 4. No operation gives me a number that's over my budget. It's refused instead.
-5. I never get an answer for a subtraction that goes below zero.
+5. I never get an answer for a subtraction that goes below zero, and I'm told that this is why
+   whenever my budget is enough to compare the two numbers.
 6. What's printed is exactly the number.
 7. I'm never told that a call is too large if no number that I give it or would get has more bits
    than `max_runs`, unless `max_depth` is 0. Adding or subtracting one by `increment` or `decrement` is
@@ -26,4 +27,3 @@
 - Any other prints as a sum of multiples of powers of two, highest first, as in `3*2^200 - 2^100 + 5`.
 - It prints factored instead, as in `(3*2^100 - 1)*2^100 + 5`, if that sum would be over 100 bytes and
   more than twice as long, or if its exponents would be over the default budget. Printing never fails.
-- A subtraction that's both below zero and over the budget may fail with either reason.

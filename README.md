@@ -32,8 +32,9 @@ demo/main.stet has more. Build it with `stet build demo/main.stet -o tmp/demo`, 
 | Print | `"{a}"`, or for all its digits, `a.to_nat(max_bits)?.decimal()` |
 | See how much room it takes | `a.stored_runs()`, `a.depth()`, `a.fits(budget)` |
 
-`sub` and `decrement` fail with `BelowZero` where the result would be negative. A Giant can't be a
-Map's key, but its text can, since each number has its own.
+`sub` and `decrement` fail with `BelowZero` where the result would be negative. If the budget is too
+small even to compare the two numbers, `sub` fails with `TooLarge`. A Giant can't be a Map's key, but
+its text can, since each number has its own.
 
 ## The budget
 
@@ -68,7 +69,8 @@ claims of Stet's own `big` and standard library as given.
 - Adding one changes a number. Subtracting one from the result brings it back, and isn't refused if
   the first number fits the budget.
 - No call that takes a budget returns a number that's over it.
-- A subtraction that would go below zero fails, and no other fails with `BelowZero`.
+- A subtraction that would go below zero fails. It fails with `BelowZero` unless `compare` is refused
+  for the same numbers and budget, and no other subtraction does.
 - What's printed is a well-formed expression whose value is exactly the number, so no two numbers
   print alike. src/notation.stet defines how the text is read.
 - `to_int` and `to_nat` give none only for a number that doesn't fit.

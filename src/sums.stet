@@ -39,7 +39,11 @@ pub fn Giant.sub(self, other: Giant, budget: Budget = Budget {}) -> Giant
   // The budget isn't blamed for a result below zero, if it's enough to tell which is greater.
   claim if @value() < other.value() and @compare(other, budget) succeeds { fails BelowZero }
 
-  gap = difference(self, other, budget)
+  gap = difference(self, other, budget) catch refusal {
+    if @compare(other, budget) < 0 { fail BelowZero {} }
+    fail refusal
+  }
+
   if gap.is_negative { fail BelowZero {} }
   gap.magnitude
 }
