@@ -25,6 +25,11 @@ test "a tall tower can be shifted out altogether" {
   expect number.shr(each(number.bit_length(), tower, Giant.tower(504))).is_zero()
 }
 
+test "a number whose bit length is over the budget can be shifted out too" {
+  number = Giant.tower(481).decrement().shl(Giant.tower(479))
+  expect number.shr(each(number, number.increment(), Giant.tower(482), Giant.tower(504))).is_zero()
+}
+
 test "a shift whose answer is too large is refused, and isn't taken for zero" {
   expect Giant.tower(480).shr(Giant.tower(478)) fails :runs(100_000)
 }
