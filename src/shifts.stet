@@ -23,6 +23,9 @@ pub fn Giant.shr(self, count: Giant, budget: Budget = Budget {}) -> Giant fails 
     sign > 0 or succeeds
   }
 
+  claim if @value() <= count.value() and @compare(count, budget) succeeds { succeeds }
+  claim if @depth() < count.depth() { succeeds }
+
   var rest = self, to_drop = count
   while not rest.is_zero() {
     invariant rest.value() / pow2(to_drop.value()) == quotient
