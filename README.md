@@ -51,8 +51,8 @@ Lengths are distances between bits, so they can be less regular than the number 
 towers of heights n and n - 1 has about n²/2 runs, and the default budget holds it up to n = 449.
 
 So a call can be refused though its answer would fit. Take `x = tower(481).decrement().shl(tower(479))`,
-which stores only 953 runs. Its bit length is such a sum, and by default `x.compare(tower(481))`,
-`x.shr(x)` and `x.mul(x)` are all refused. With a `max_runs` of 2,000,000 they give their answers.
+which stores only 953 runs. Its bit length is such a sum, and by default `x.compare(tower(481))`
+and `x.mul(x)` are both refused. With a `max_runs` of 2,000,000 they give their answers.
 
 The budget limits size and not time. A typical decrement takes about 40 ns, and adding two numbers with
 50,000 short runs takes 5 ms. Multiplying takes a step for each pair of long runs: 3 s for two
@@ -87,7 +87,7 @@ at most `max_runs` + 63 bits, which is 100,063 by default, or at most 63 if `max
 | `sub` | both numbers are ordinary |
 | `mul` | twice the answer is ordinary, or the answer fits in an Int |
 | `a.shl(n)` | the answer is ordinary, or `a` is odd and the answer fits the budget |
-| `a.shr(n)` | `a` is ordinary, or the answer is 0 and `a.bit_length().compare(n)` isn't refused on that budget |
+| `a.shr(n)` | `a` is ordinary, `n` is deeper than `a`, or `a.compare(n)` or `a.bit_length().compare(n)` gives -1 or 0 on that budget |
 | `bit_length` | the number is ordinary |
 | `compare` | both numbers are ordinary, they're equal, either fits in an Int, their depths differ by 2 or more, or `sub` gives their difference on that budget |
 

@@ -26,6 +26,12 @@ pub fn Giant.shr(self, count: Giant, budget: Budget = Budget {}) -> Giant fails 
   claim if @value() <= count.value() and @compare(count, budget) succeeds { succeeds }
   claim if @depth() < count.depth() { succeeds }
 
+  if @depth() < count.depth() {
+    proof deeper_count_is_over_the_bit_length(self, count)
+    return Giant.of(0)
+  }
+
+  proof parts_are_smaller(0, 1, max(count.value(), 1))
   var rest = self, to_drop = count
   while not rest.is_zero() {
     invariant rest.value() / pow2(to_drop.value()) == quotient
@@ -37,11 +43,8 @@ pub fn Giant.shr(self, count: Giant, budget: Budget = Budget {}) -> Giant fails 
     left = difference(to_drop, length, budget) catch refusal {
       // What's left of the count can be far larger to store than either number, and isn't needed if
       // every bit is dropped. This isn't tested first, since it visits all the runs.
-      bits = @bit_length(budget)
-      proof covered_bit_length_is_short(@value(), bits.value(), budget)
-      if bits.compare(count, budget) > 0 { fail refusal }
-      proof pow2_grows(bits.value(), count.value())
-      return Giant.of(0)
+      if @is_shifted_out_by(count, budget) { return Giant.of(0) }
+      fail refusal
     }
 
     proof shifting_a_run_out(high.value(), bit, length.value(), to_drop.value())
@@ -54,4 +57,28 @@ pub fn Giant.shr(self, count: Giant, budget: Budget = Budget {}) -> Giant fails 
   }
 
   rest
+}
+
+// Returns whether a shift right drops every bit, or false if the budget isn't enough to tell.
+fn Giant.is_shifted_out_by(self, count: Giant, budget: Budget) -> Bool {
+  claim if result { @value() < pow2(count.value()) }
+  claim if budget.covers(@value()) and @value() < pow2(count.value()) { result }
+
+  // No number has more bits than its value, and this needs no room for its bit length.
+  proof parts_are_smaller(0, 1, max(count.value(), 1))
+  if is_known_at_most(self, count, budget) { return true }
+
+  bits = @bit_length(budget) catch _ { return false }
+  proof covered_bit_length_is_short(@value(), bits.value(), budget)
+  proof if bits.value() <= count.value() {
+    pow2_grows(bits.value(), count.value())
+  } else {
+    pow2_grows(count.value(), bits.value() - 1)
+  }
+
+  is_known_at_most(bits, count, budget)
+}
+
+fn is_known_at_most(a: Giant, b: Giant, budget: Budget) -> Bool {
+  (a.compare(b, budget) <= 0) catch _ { false }
 }
