@@ -50,3 +50,10 @@ test "a multiple of a tall tower multiplies from either side" {
   product = b.mul(multiple).shl(Giant.tower(479))
   expect a.mul(b) == product and b.mul(a) == product
 }
+
+test "a factor may end in a tower of zeros" {
+  tower = Giant.tower(480)
+  (a, b) = (tower.increment(), tower.decrement().shl(tower))
+  product = tower.mul(tower).decrement().shl(tower)
+  expect a.mul(b) == product and b.mul(a) == product
+}
