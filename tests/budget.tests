@@ -82,6 +82,25 @@ test "near towers, arithmetic is refused only if its answer doesn't fit" {
   }
 }
 
+test "zeros below the factors never stop a product that fits" {
+  budget = Budget { max_runs: 200 }
+  (tower, lower) = (Giant.tower(30), Giant.tower(28))
+  factors = [Giant.of(1), Giant.of(5), tower.decrement(), tower.add(Giant.of(3))]
+  counts = [Giant.of(0), Giant.of(3), lower, lower.increment(), tower]
+
+  (a, b) = (each(factors), each(factors))
+  for m in counts {
+    for n in counts {
+      product = a.mul(b, budget).shl(m).shl(n)
+      if product.fits(budget) {
+        expect a.shl(m).mul(b.shl(n), budget) == product
+      } else {
+        expect a.shl(m).mul(b.shl(n), budget) fails :runs(200)
+      }
+    }
+  }
+}
+
 test "a number whose bit length is over the default budget can be used with a larger one" {
   (ones, zeros) = (Giant.tower(481).decrement(), Giant.tower(479))
   (number, budget) = (ones.shl(zeros), Budget { max_runs: 2_000_000 })
