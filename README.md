@@ -51,8 +51,8 @@ Lengths are distances between bits, so they can be less regular than the number 
 towers of heights n and n - 1 has about n²/2 runs, and the default budget holds it up to n = 449.
 
 So a call can be refused though its answer would fit. Take `x = tower(481).decrement().shl(tower(479))`,
-which stores only 953 runs. Its bit length is such a sum, and by default `x.compare(tower(481))`
-and `x.mul(x)` are both refused. With a `max_runs` of 2,000,000 they give their answers.
+which stores only 953 runs. Its bit length is such a sum, and by default `x.compare(tower(481))` is
+refused. With a `max_runs` of 2,000,000 it gives its answer.
 
 The budget limits size and not time. A typical decrement takes about 40 ns, and adding two numbers with
 50,000 short runs takes 5 ms. Multiplying takes a step for each pair of long runs: 3 s for two

@@ -34,6 +34,18 @@ proof fn scaling_a_term(scale: Int, high: Int, term: Term, whole: Int) {
   claim scale * whole >= total >= scale * magnitude >= 0
 }
 
+proof fn low_zeros_add_up(a: Int, a_zeros: Int, b: Int, b_zeros: Int) {
+  spec product = with_run(a, 0, a_zeros) * with_run(b, 0, b_zeros)
+
+  require a > 0, b > 0, a_zeros >= 0, b_zeros >= 0
+
+  claim product == a * b * pow2(a_zeros + b_zeros)
+  claim max(a * b, a_zeros + b_zeros) <= product
+
+  pow2_of_sum(a_zeros, b_zeros)
+  parts_are_smaller(0, 1, max(a_zeros + b_zeros, 1))
+}
+
 spec fn exponent_above(terms: [Term]) -> Int {
   claim result >= 0
 

@@ -18,12 +18,28 @@ pub fn Giant.mul(self, other: Giant, budget: Budget = Budget {}) -> Giant fails 
     return Giant.of(product)
   }
 
-  (own, others) = (Factor.of(self), Factor.of(other))
-  if own.terms.size < others.terms.size or own.is_one_shifted_term() {
+  if @is_zero() or other.is_zero() { return Giant.of(0) }
+
+  // The low zeros go back on last. Otherwise their count would be added to each partial product's
+  // exponent, and that sum can be over the budget when the product isn't.
+  (x, y) = (@split_low_zeros(), other.split_low_zeros())
+  proof low_zeros_add_up(x.high.value(), x.length.value(), y.high.value(), y.length.value())
+  (own, others) = (Factor.of(x.high), Factor.of(y.high))
+  odd_product = if own.terms.size < others.terms.size {
     others.times(own, budget)
   } else {
     own.times(others, budget)
   }
+
+  odd_product.shl(x.length.add(y.length, budget), budget)
+}
+
+// Takes off the zeros that a number ends with, which may be none.
+fn Giant.split_low_zeros(self) -> Split {
+  proved require @value() > 0
+  claim result.value() == @value() and result.bit == 0
+
+  if @is_odd() { Split.before(self) } else { @split() }
 }
 
 // A number, with its terms worked out once.
@@ -31,12 +47,6 @@ type Factor { number: Giant, terms: List<Term> }
   claim add_up_to(0, @terms, @number.value())
 
 fn Factor.of(number: Giant) -> Factor { Factor { number, terms: number.terms() } }
-
-// Multiplying by such a number is one scaling and one shift. The other way round, its exponent is
-// added to the other factor's, and that sum can be over the budget when the product isn't.
-fn Factor.is_one_shifted_term(self) -> Bool {
-  @terms is [lowest, _] and lowest.coefficient.is_zero()
-}
 
 fn Factor.times(self, other: Factor, budget: Budget) -> Giant fails TooLarge {
   claim if succeeds {
