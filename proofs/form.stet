@@ -24,6 +24,8 @@ proof fn parts_are_smaller(high: Int, bit: Bit, length: Int) {
   if length > 1 { parts_are_smaller(high, bit, length - 1) }
 }
 
+proof fn exponent_is_below_its_power(exponent: Int) { claim exponent < pow2(exponent) }
+
 proof fn lowest_run_is_unique(
   high: Int,
   bit: Bit,

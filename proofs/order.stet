@@ -31,8 +31,8 @@ proof fn longer_top_run_decides(high: Int, a: [Run], b: [Run]) {
   }
 }
 
-// The next three rest on a Giant's having at most 2^56 runs, which is too few for their number to
-// make up for a level of nesting.
+// The next three rest on a Giant's having at most 2^56 runs, which is too few to make up for a
+// level of nesting.
 proof fn much_deeper_is_much_greater(shallow: Giant, deep: Giant) {
   decreases (shallow.depth(), 2, deep.stored_runs())
   claim if shallow.depth() + 2 <= deep.depth() { shallow.value() * (1 << 57) <= deep.value() }
@@ -52,7 +52,6 @@ proof fn deeper_count_is_over_the_bit_length(number: Giant, count: Giant) {
     runs_are_far_shorter_than_a_deeper_count(number, count)
     prove bits + 57 <= count.value()
     pow2_of_sum(bits, 57)
-    pow2_grows(bits + 57, count.value())
   }
 }
 

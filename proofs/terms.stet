@@ -43,7 +43,7 @@ proof fn low_zeros_add_up(a: Int, a_zeros: Int, b: Int, b_zeros: Int) {
   claim max(a * b, a_zeros + b_zeros) <= product
 
   pow2_of_sum(a_zeros, b_zeros)
-  parts_are_smaller(0, 1, max(a_zeros + b_zeros, 1))
+  exponent_is_below_its_power(a_zeros + b_zeros)
 }
 
 spec fn exponent_above(terms: [Term]) -> Int {

@@ -28,7 +28,6 @@ fn total_length(runs: [Run], budget: Budget) -> Giant fails TooLarge {
   if runs is [run] { return budget.admit(run.length) }
 
   middle = runs.size / 2
-  proof runs_can_be_cut(0, runs, middle)
   total_length(runs[..middle], budget).add(total_length(runs[middle..], budget), budget)
 }
 

@@ -31,7 +31,7 @@ pub fn Giant.shr(self, count: Giant, budget: Budget = Budget {}) -> Giant fails 
     return Giant.of(0)
   }
 
-  proof parts_are_smaller(0, 1, max(count.value(), 1))
+  proof exponent_is_below_its_power(count.value())
   var rest = self, to_drop = count
   while not rest.is_zero() {
     invariant rest.value() / pow2(to_drop.value()) == quotient
@@ -65,7 +65,7 @@ fn Giant.is_shifted_out_by(self, count: Giant, budget: Budget) -> Bool {
   claim if budget.covers(@value()) and @value() < pow2(count.value()) { result }
 
   // No number has more bits than its value, and this needs no room for its bit length.
-  proof parts_are_smaller(0, 1, max(count.value(), 1))
+  proof exponent_is_below_its_power(count.value())
   if is_known_at_most(self, count, budget) { return true }
 
   bits = @bit_length(budget) catch _ { return false }
