@@ -6,6 +6,11 @@
 - Does the budget cover only an operation's result? Here it also covers the numbers that are worked
   out on the way, since they take memory too. So a call may be refused though its answer would fit.
   README.md has an example under "The budget".
+- Must any two numbers within the budget be comparable? Here `compare` is refused if their depths are
+  within 1, and both a bit length and their difference are over the budget. Ruling that out needs a
+  new way to compare, such as ranking the ends of all their runs level by level.
+- Should the budget limit a call's total memory, or its time? Here it limits each number alone. One
+  allowance for the whole call would bound both, and refuse some calls that now succeed.
 - SPEC.md doesn't say what a subtraction below zero does. Here it's refused.
 
 ## What must always hold

@@ -39,7 +39,7 @@ its text can, since each number has its own.
 ## The budget
 
 Each call that works out a number takes a `Budget` as an optional last argument, and so does
-`compare`, as in `a.mul(b, Budget { max_runs: 1_000_000 })`. If the result, or the work on the way to
+`compare`, as in `a.mul(b, Budget { max_runs: 1_000_000 })`. If the result, or a number on the way to
 it, would be over that budget, the call fails with `TooLarge`, which names the limit.
 
 | Limit | Default | What it counts |
@@ -52,11 +52,21 @@ towers of heights n and n - 1 has about n²/2 runs, and the default budget holds
 
 So a call can be refused though its answer would fit. Take `x = tower(481).decrement().shl(tower(479))`,
 which stores only 953 runs. Its bit length is such a sum, and by default `x.compare(tower(481))` is
-refused. With a `max_runs` of 2,000,000 it gives its answer.
+refused. With a `max_runs` of 2,000,000 it gives its answer. Leave room to spare in any case, since even
+multiplying by 1 can be refused for a number that nearly fills the budget.
 
-The budget limits size and not time. A typical decrement takes about 40 ns, and adding two numbers with
-50,000 short runs takes 5 ms. Multiplying takes a step for each pair of long runs: 3 s for two
-numbers with 2,000 each, and minutes for tens of thousands.
+The budget limits each number, and not all that a call holds at once. A call can hold a budget's worth
+at each level of nesting, so one sum of numbers 120 levels deep takes 500 MB before the default budget
+refuses it. `to_nat` is limited only by `max_bits`, and stops the program if memory runs out.
+
+The budget doesn't limit time. A typical decrement takes about 40 ns, and adding two numbers with
+50,000 short runs takes 5 ms. These two take quadratic time, which is minutes for tens of thousands
+of runs:
+
+- Multiplying takes a step for each pair of runs of 32 bits or more: 3 s for two numbers with 2,000 each.
+- In `add`, `sub`, `shr` and `from_runs`, one run or count may span many runs whose giant lengths are all
+  unlike: 3 s for 8,000 runs of lengths 1, 4, 16 and so on. `compare` subtracts only if a bit length
+  is refused.
 
 ## What's proved
 
@@ -94,8 +104,10 @@ at most `max_runs` + 63 bits, which is 100,063 by default, or at most 63 if `max
 ## What's only tested
 
 - That other calls on giant numbers give an answer. Tests try the laws of arithmetic on them, and
-  that on numbers such as a tower plus 3, or times 3, arithmetic is refused only if its answer doesn't
-  fit. That isn't so of every number, as "The budget" shows.
+  that on one budget, arithmetic on numbers such as a tower plus 3, or times 3, is refused only if its
+  answer doesn't fit. That isn't so of every number or budget, as "The budget" shows.
+- Which limit a `TooLarge` names.
+- That `compare` and `bit_length` are quick on numbers with many long runs.
 - Which form a number prints in, and that it's short. Tests try both sides of each edge between digits,
   a flat sum and a factored one.
 - That the stack is enough. A script runs the widest and deepest numbers. Every recursive call checks

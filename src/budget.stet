@@ -4,7 +4,7 @@ part of giant
 
 // Limits the result of an operation, and each number that it works out on the way.
 pub data Budget {
-  // Limits memory. See `Giant.stored_runs`.
+  // Limits the memory that each number takes. See `Giant.stored_runs`.
   max_runs: Size = 100_000,
   // Limits the stack, since operations recurse into run lengths. See `Giant.depth`.
   max_depth: DepthLimit = 500,

@@ -38,7 +38,7 @@ fn flat_text(number: Giant, room: Size) -> Text? {
       pieces.push(piece)
     }
 
-    // An exponent that's over the default budget would be too long to print.
+    // Printing takes no budget, so an exponent that's over the default one means a factored form.
     exponent = exponent.add(Giant.of(term.short_bits)).add(term.long_bits) catch _ { return none }
   }
 

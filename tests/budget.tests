@@ -105,6 +105,7 @@ test "a number whose bit length is over the default budget can be used with a la
   (ones, zeros) = (Giant.tower(481).decrement(), Giant.tower(479))
   (number, budget) = (ones.shl(zeros), Budget { max_runs: 2_000_000 })
   expect number.bit_length() fails :runs(100_000)
+  expect number.compare(Giant.tower(481), budget) == 1
   expect number.compare(Giant.tower(6), budget) == 1 and number.shr(number, budget).is_zero()
   expect number.mul(number, budget) == ones.mul(ones).shl(zeros.add(zeros))
 }
