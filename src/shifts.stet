@@ -70,7 +70,7 @@ fn Giant.is_shifted_out_by(self, count: Giant, budget: Budget) -> Bool {
 
   bits = @bit_length(budget) catch _ { return false }
   proof covered_bit_length_is_short(@value(), bits.value(), budget)
-  proof if bits.value() <= count.value() {} else { pow2_grows(count.value(), bits.value() - 1) }
+  proof if bits.value() > count.value() { pow2_grows(count.value(), bits.value() - 1) }
 
   is_known_at_most(bits, count, budget)
 }
