@@ -1,17 +1,7 @@
 # Notes
 
 ## Open questions
-- SPEC.md doesn't say what the size budget measures, or who sets it. Here each call takes a budget,
-  with a default, that limits how many runs a number stores and how deeply their lengths nest.
-- Does the budget cover only an operation's result? Here it also covers the numbers that are worked
-  out on the way, since they take memory too. So a call may be refused though its answer would fit.
-  README.md has an example under "The budget".
-- Must any two numbers within the budget be comparable? Here `compare` is refused if their depths are
-  within 1, and both a bit length and their difference are over the budget. Ruling that out needs a
-  new way to compare, such as ranking the ends of all their runs level by level.
-- Should the budget limit a call's total memory, or its time? Here it limits each number alone. One
-  allowance for the whole call would bound both, and refuse some calls that now succeed.
-- SPEC.md doesn't say what a subtraction below zero does. Here it's refused.
+None.
 
 ## What must always hold
 1. Every answer is exact. It's what ordinary integers would give, if they could hold it.
@@ -25,8 +15,24 @@
    than `max_runs`, unless `max_depth` is 0. Adding or subtracting one by `increment` or `decrement` is
    too large only if the answer is.
 8. Every call ends.
+9. The quotient times the divisor, plus the remainder, is exactly my number, and the remainder is less
+   than the divisor. The remainder alone is that same remainder.
+10. I always get the remainder alone for a divisor from 1 to 2^63 - 1, however giant my number is.
 
 ## Other rules
+- Each call that works out a Giant or compares two has a budget, with a default. It limits how many runs
+  a number stores, and how deeply their lengths nest.
+- The budget covers the numbers on the way, so a call may be refused though its answer would fit.
+- The budget limits each number, and not a call's total memory or its time.
+- `compare` may be refused, if the depths are within 1, and both a bit length and the difference are
+  over the budget.
+- A subtraction below zero is refused.
+- A divisor of zero fails with a reason of its own, on any budget, and even if the number is zero too.
+  A negative divisor is the caller's mistake.
+- Division is never too large if both numbers are ordinary. On the default budget, it undoes a product
+  of two numbers such as a tower plus, minus or times a small number, up to height 100 at least.
+- A number that fits the budget and is less than the divisor gives 0 and itself, whenever that budget
+  is enough to compare the two.
 - A number or a length below 2^63 is stored as one machine word, which is where the nesting ends.
 - A number prints as digits if it's below 2^63, or has no run of 32 bits or more.
 - Any other prints as a sum of multiples of powers of two, highest first, as in `3*2^200 - 2^100 + 5`.

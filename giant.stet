@@ -22,6 +22,8 @@ part src/shifts
 part src/order
 part src/terms
 part src/products
+part src/periods
+part src/remainders
 part src/notation
 part src/printing
 part proofs/form
@@ -30,6 +32,7 @@ part proofs/runs
 part proofs/sums
 part proofs/order
 part proofs/terms
+part proofs/remainders
 part proofs/notation
 
 // A natural number. It never changes, and a copy shares its memory.
