@@ -1,0 +1,45 @@
+import big { Nat }
+import giant { DivisionByZero, Giant }
+import ./samples { Length, Shape, build, giant_of, nat, nat_of }
+
+type Divisor = Int where it >= 1
+
+fn plain_rem(number: Nat, divisor: Divisor) -> Int {
+  number.div_rem(nat(u64(divisor)))?.remainder.to_integer().to_int() else panic("it's below an Int")
+}
+
+test "remainders agree with ordinary integers" (lengths: List<Length>, divisor: Divisor) {
+  expect giant_of(lengths).rem(divisor) == plain_rem(nat_of(lengths), divisor)
+}
+
+// `big` works through all of the exponent's bits, and knows nothing of periods.
+fn expect_remainder_of_power(exponent: Nat, divisor: Divisor) {
+  remainder = Giant.power_of_two(Giant.from_nat(exponent)).rem(divisor)
+  expect big.pow_mod(nat(2), exponent, nat(u64(divisor))) == nat(u64(remainder))
+}
+
+test "powers on both sides of the longest run that an Int counts have the right remainders" {
+  for divisor in 1..=200 {
+    for offset in 0..4 {
+      expect_remainder_of_power(nat((1 << 63) - 2 + u64(offset)), divisor)
+    }
+  }
+}
+
+test "the remainder of a giant sum is that of the remainders' sum" (
+  first: Shape,
+  second: Shape,
+  small: u8,
+) {
+  (a, b, divisor) = (build(first), build(second), Int(small) + 1)
+  expect a.add(b).rem(divisor) == (i128(a.rem(divisor)) + b.rem(divisor)) % divisor
+}
+
+test "there's no remainder by zero" {
+  expect each(Giant.of(0), Giant.of(5), Giant.tower(6)).rem(0) fails DivisionByZero {}
+}
+
+expect Giant.tower(6).rem(1) == 0
+expect Giant.tower(6).rem(3) == 1
+expect Giant.tower(6).rem(12) == 4
+expect "{DivisionByZero {}}" == "the divisor is zero"
