@@ -36,7 +36,16 @@ fn repeats_after(period: Modulus, modulus: Modulus) -> Bool {
   power_mod(2, u64(modulus) + u64(period), modulus) == power_mod(2, u64(modulus), modulus)
 }
 
+// The totient is a period, by Euler's theorem. Neither that nor the factoring is proved here, so
+// it's checked, with a search to fall back on.
 fn find_period(modulus: Modulus) -> Modulus {
+  claim is_period(result, modulus)
+
+  period = totient(modulus)
+  if repeats_after(period, modulus) { period } else { search_for_period(modulus) }
+}
+
+fn search_for_period(modulus: Modulus) -> Modulus {
   claim is_period(result, modulus)
 
   proof some_period_exists(modulus)

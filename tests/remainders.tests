@@ -26,13 +26,24 @@ test "powers on both sides of the longest run that an Int counts have the right 
   }
 }
 
-test "the remainder of a giant sum is that of the remainders' sum" (
-  first: Shape,
-  second: Shape,
-  small: u8,
-) {
-  (a, b, divisor) = (build(first), build(second), Int(small) + 1)
-  expect a.add(b).rem(divisor) == (i128(a.rem(divisor)) + b.rem(divisor)) % divisor
+test "giant powers have the right remainders" (lengths: List<Length>, divisor: Divisor) {
+  expect_remainder_of_power(nat_of(lengths), divisor)
+}
+
+test "remainders follow giant sums and products" (first: Shape, second: Shape, divisor: Divisor) {
+  (a, b) = (build(first), build(second))
+  (x, y) = (i128(a.rem(divisor)), b.rem(divisor))
+  expect a.add(b).rem(divisor) == (x + y) % divisor
+  expect a.mul(b).rem(divisor) == x * y % divisor
+}
+
+fn tall_tower_rem(divisor: Divisor) -> Int { Giant.tower(500).rem(divisor) }
+
+test tall_tower_rem {
+  1_000_000_000_000_000_000 => 615075353432948736
+  9223372036854775807       => 65536
+  9223372036854775783       => 8690763156434793141
+  9223371873002223329       => 7979939724511613448
 }
 
 test "there's no remainder by zero" {
@@ -42,4 +53,5 @@ test "there's no remainder by zero" {
 expect Giant.tower(6).rem(1) == 0
 expect Giant.tower(6).rem(3) == 1
 expect Giant.tower(6).rem(12) == 4
+expect Giant.tower(6).sub(Giant.of(3)).rem(10_000_000_000) == 7437428733
 expect "{DivisionByZero {}}" == "the divisor is zero"

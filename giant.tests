@@ -1,0 +1,65 @@
+// Tests of the private code that `rem` needs in order to be quick.
+
+import random
+
+test "small totients count the numbers that share no factor" {
+  for number in 1..=300 {
+    expect totient(number)
+      == List.filled_by(number, at => number.gcd(at + 1)).count(gcd => gcd == 1)
+  }
+}
+
+test "totients agree with a sieve" {
+  var sieve = List.filled_by(30_000, at => at)
+  for number in 2..sieve.size {
+    if sieve[number] == number {
+      for times in 1..=(sieve.size - 1) / number {
+        sieve[times * number] -= sieve[times * number] / number
+      }
+    }
+
+    expect totient(number) == sieve[number]
+  }
+}
+
+fn expect_totient(primes: [Int]) {
+  var number = 1, count = 1
+  for at, prime in primes {
+    number *= prime
+    count *= if primes[..at].has(prime) { prime } else { prime - 1 }
+  }
+
+  expect totient(number) == count
+}
+
+test "large primes, their powers and their products are factored" {
+  expect_totient([9223372036854775783])
+  expect_totient([3037000493, 3037000453])
+  expect_totient([3037000493, 3037000493])
+  expect_totient([2097143, 2097143, 2097143])
+  expect_totient(List.filled(11, 41))
+  expect_totient(List.filled(62, 2))
+}
+
+test "composites that pass weaker tests for primes are factored" {
+  expect_totient([1093, 1093])
+  expect_totient([211, 421, 631])
+  expect_totient([151, 751, 28351])
+  expect_totient([10670053, 32010157])
+  expect_totient([149491, 747451, 34233211])
+}
+
+test "the totient is a period, so the search is never needed" (seed: u64) {
+  var rng = random.new(seed)
+  for bits in 1..=63 {
+    modulus = 1 + rng.below(Int.max_value() >> (63 - bits))
+    expect repeats_after(totient(modulus), modulus)
+  }
+}
+
+test search_for_period {
+  1   => 1
+  7   => 3
+  64  => 1
+  100 => 20
+}
