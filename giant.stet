@@ -25,6 +25,8 @@ part src/products
 part src/primes
 part src/periods
 part src/remainders
+part src/digits
+part src/quotients
 part src/notation
 part src/printing
 part proofs/form
