@@ -1,5 +1,6 @@
 // Long division. As on paper, it goes from the top down, and keeps a remainder that's less than the
-// divisor. Each step brings down many bits, and finds as many of the quotient's.
+// divisor. Each step brings down many bits, and finds as many of the quotient's. Those are either
+// part of one run, however long, or a digit that's short enough to write out.
 
 part of giant
 
@@ -49,6 +50,20 @@ pub fn Giant.div_rem(self, divisor: Giant, budget: Budget = Budget {}) -> Divisi
 type Divisor { number: Giant, width: Giant }
   claim @number.value() > 0 and has_bit_length(@number.value(), @width.value())
 
+// Returns how far a remainder is from the greatest one. Ones in the quotient mirror zeros: with
+// this in place of the remainder, and the dividend's bits inverted, the quotient's bits are
+// inverted too.
+fn Divisor.mirror(self, remainder: Giant, budget: Budget) -> Giant fails TooLarge {
+  proved require remainder.value() < @number.value()
+  claim if succeeds {
+    result.value() == @number.value() - 1 - remainder.value() and result.fits(budget)
+  }
+
+  claim if budget.covers(@number.value()) { succeeds }
+
+  difference(@number, remainder, budget).magnitude.predecessor(budget)
+}
+
 fn long_division(number: Giant, divisor: Divisor, budget: Budget) -> Division fails TooLarge {
   claim if succeeds {
     result.is_exact(number.value(), divisor.number.value()) and result.fits(budget)
@@ -64,12 +79,47 @@ fn long_division(number: Giant, divisor: Divisor, budget: Budget) -> Division fa
     decreases (width(runs), runs.size)
 
     digit_bits = digit_width(divisor.number, division.remainder)
-    piece = take_top_bits(edit runs, Giant.of(digit_bits), budget)
-    division = division.with_digit(piece, digit_bits, divisor, budget)
+    ahead = long_run_ahead(division.remainder, runs[runs.size - 1], digit_bits, divisor, budget)
+    piece = take_top_bits(edit runs, ahead?.length else Giant.of(digit_bits), budget)
+    division = match ahead?.bit {
+      none => division.with_digit(piece, digit_bits, divisor, budget)
+      some(0) => division.with_zeros(piece, budget)
+      some(_) => division.with_ones(piece, divisor, budget)
+    }
+
     spec high = with_runs(high, piece.runs)
   }
 
   division
+}
+
+// Returns a run of more than `digit_bits` that the quotient is sure to go on with, as far as the
+// dividend lasts, or none. `next` is the dividend's next run.
+fn long_run_ahead(
+  remainder: Giant,
+  next: Run,
+  digit_bits: DigitWidth,
+  divisor: Divisor,
+  budget: Budget,
+) -> Run? fails TooLarge {
+  zeros = zeros_ahead(remainder, next, divisor, budget)
+  if zeros.is_over(digit_bits) { return Run { bit: 0, length: zeros } }
+
+  ones = zeros_ahead(divisor.mirror(remainder, budget), next.inverse(), divisor, budget)
+  if ones.is_over(digit_bits) { Run { bit: 1, length: ones } } else { none }
+}
+
+// Returns how many bits can be brought down before the remainder might reach the divisor.
+fn zeros_ahead(remainder: Giant, next: Run, divisor: Divisor, budget: Budget) -> Giant
+    fails TooLarge {
+  if remainder.is_zero() and next.bit == 0 { return next.length }
+
+  room = difference(divisor.width, remainder.bit_length(budget), budget).magnitude
+  if room.is_zero() { room } else { room.predecessor(budget) }
+}
+
+fn Giant.is_over(self, limit: Word) -> Bool {
+  if @to_int() is some(word) { word > limit } else { true }
 }
 
 // Some of the dividend's bits. The width counts any zeros at the top.
@@ -93,6 +143,25 @@ fn take_top_bits(edit runs: List<Run>, count: Giant, budget: Budget) -> Piece fa
   }
 
   Piece { width: difference(count, wanted, budget).magnitude, runs: replace(edit runs, []) }
+}
+
+// Brings down a piece where the quotient is all zeros.
+fn Division.with_zeros(self, piece: Piece, budget: Budget) -> Division fails TooLarge {
+  Division {
+    quotient: @quotient.shl(piece.width, budget),
+    remainder: append_runs(@remainder, piece.runs, budget),
+  }
+}
+
+// Brings down a piece where the quotient is all ones.
+fn Division.with_ones(self, piece: Piece, divisor: Divisor, budget: Budget) -> Division
+    fails TooLarge {
+  inverse = piece.runs.map(run => run.inverse())
+  mirrored = append_runs(divisor.mirror(@remainder, budget), inverse, budget)
+  Division {
+    quotient: append_run(@quotient, 1, piece.width, budget),
+    remainder: divisor.mirror(mirrored, budget),
+  }
 }
 
 // Brings down a piece of at most `digit_bits` bits, whatever the quotient's bits there may be.

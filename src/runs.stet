@@ -5,6 +5,8 @@ part of giant
 // `length` copies of `bit`.
 pub data Run { bit: Bit, length: Giant }
 
+fn Run.inverse(self) -> Run { Run { bit: 1 - @bit, length: @length } }
+
 // Returns the number's runs, lowest first. They alternate, and the last is of ones. Zero has none.
 pub fn Giant.runs(self) -> List<Run> {
   claim with_runs(0, result) == @value() and are_whole_runs(0, result)

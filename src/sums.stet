@@ -87,7 +87,7 @@ fn difference_by_runs(a: Giant, b: Giant, budget: Budget) -> Difference fails To
 
   // The runs are those of a negative number in two's complement, so invert them and add one.
   high = if carry == 0 { b_high.predecessor(budget) } else { b_high }
-  inverse = runs.map(run => Run { bit: 1 - run.bit, length: run.length })
+  inverse = runs.map(run => run.inverse())
   proof inverting_negates(high.value(), runs, inverse)
   Difference { is_negative: true, magnitude: append_runs(high, inverse, budget).increment(budget) }
 }

@@ -51,6 +51,95 @@ test "a third of a power of two takes a run for each bit" {
   expect Giant.tower(6).div_rem(Giant.of(3)) fails :runs(100_000)
 }
 
+test "a quotient may have a run that's a tower long" {
+  tower = Giant.tower(each(6, 100))
+  expect tower.mul(tower).add(Giant.of(5)).div_rem(tower.increment())
+    == division_of(tower.decrement(), 6)
+}
+
+test "so may a remainder" {
+  quotient = Giant.power_of_two(Giant.tower(6).sub(Giant.tower(5))).decrement()
+  expect Giant.tower(7).decrement().div_rem(Giant.tower(6))
+    == Division { quotient, remainder: Giant.tower(6).decrement() }
+}
+
+test "the ways to choose 3 of a giant number can be counted" {
+  n = Giant.tower(6).mul(Giant.of(3))
+  others = n.decrement().mul(n.sub(Giant.of(2)))
+  expect n.mul(others).div_rem(Giant.of(6))
+    == division_of(Giant.tower(6).shr(Giant.of(1)).mul(others), 0)
+}
+
+fn expect_undone(quotient: Giant, divisor: Giant, remainder: Giant) {
+  expect quotient.mul(divisor).add(remainder).div_rem(divisor) == Division { quotient, remainder }
+}
+
+test "the greatest remainder doesn't round the quotient up" {
+  quotient = Giant.tower(7).add(Giant.tower(6)).sub(Giant.of(5))
+  divisor = Giant.tower(6).mul(Giant.of(3)).add(Giant.of(7))
+  expect_undone(quotient, divisor, divisor.decrement())
+}
+
+test "division undoes a giant product plus a remainder" (
+  first: Shape,
+  second: Shape,
+  third: Shape,
+) {
+  (quotient, remainder) = (build(first), build(second))
+  divisor = remainder.add(build(third)).increment()
+  for left in [Giant.of(0), remainder, divisor.decrement()] {
+    expect_undone(quotient, divisor, left)
+  }
+}
+
+type Height = Int where 5 <= it <= 100
+type Small = Int where it >= 1
+
+fn near_tower(height: Height, small: Small) -> List<Giant> {
+  (tower, other) = (Giant.tower(height), Giant.of(small))
+  [tower.add(other), tower.sub(other), tower.mul(other)]
+}
+
+fn expect_products_undone(firsts: [Giant], seconds: [Giant]) {
+  for a in firsts {
+    for b in seconds { expect_undone(a, b, Giant.of(0)) }
+  }
+}
+
+test "division undoes a product of numbers near towers" (a: Height, m: Small, b: Height, n: Small) {
+  expect_products_undone(near_tower(a, m), near_tower(b, n))
+}
+
+test "it does so for the tallest that are promised" {
+  (a, b) = each((100, 100), (100, 99), (99, 100), (5, 100), (100, 5))
+  expect_products_undone(near_tower(a, 1), near_tower(b, 1000))
+}
+
+test "a long run in the quotient costs no more than a short one, though the numbers are ordinary" {
+  (power, budget) = (Giant.power_of_two(Giant.of(1 << 50)), Budget { max_runs: 1 << 56 })
+  expect power.mul(power).div_rem(power.increment(), budget) == division_of(power.decrement(), 1)
+  expect power.mul(power).div_rem(power.decrement(), budget) == division_of(power.increment(), 1)
+}
+
+test "the remainder alone is division's remainder" (shape: Shape, divisor: Small, extra: Small) {
+  number = build(shape).mul(Giant.of(divisor)).add(Giant.of(extra))
+  expect number.div_rem(Giant.of(divisor)).remainder == Giant.of(number.rem(divisor))
+}
+
+test "under any budget, a division is exact or is refused" (
+  first: Shape,
+  second: Shape,
+  max_runs: u8,
+) {
+  (quotient, divisor) = (build(first), build(second).increment())
+  division = quotient.mul(divisor).div_rem(divisor, Budget { max_runs }) catch :runs(limit) {
+    expect limit == max_runs
+    return
+  }
+
+  expect division == division_of(quotient, 0) and quotient.stored_runs() <= max_runs
+}
+
 test "a number less than the divisor is the remainder, if it fits the budget" {
   unmeasured = Giant.tower(481).decrement().shl(Giant.tower(479))
   (number, divisor) = each(
@@ -72,3 +161,6 @@ test "a divisor of zero has a failure of its own, on any budget" {
 
 expect Giant.of(100).div_rem(Giant.of(7)) == division_of(Giant.of(14), 2)
 expect Giant.of(0).div_rem(Giant.tower(6)) == division_of(Giant.of(0), 0)
+expect Giant.tower(500).div_rem(Giant.of(1)) == division_of(Giant.tower(500), 0)
+expect Giant.tower(7).div_rem(Giant.tower(6).decrement()) fails :runs(100_000)
+expect Giant.tower(9).div_rem(Giant.of(1), Budget { max_depth: 4 }) fails :depth(4)
