@@ -36,6 +36,7 @@ part proofs/sums
 part proofs/order
 part proofs/terms
 part proofs/remainders
+part proofs/quotients
 part proofs/notation
 
 // A natural number. It never changes, and a copy shares its memory.
@@ -98,4 +99,20 @@ pub proof fn text_tells_numbers_apart(a: Giant, b: Giant) {
   claim (a.text() == b.text()) == (a == b)
 
   if a == b { representation_is_unique(a, b) }
+}
+
+// The remainder alone is the one that division gives.
+pub proof fn remainders_agree(number: Giant, divisor: Word, budget: Budget) {
+  claim if number.div_rem(Giant.of(divisor), budget) returns division {
+    number.rem(divisor) == division.remainder.value()
+  }
+
+  if number.div_rem(Giant.of(divisor), budget) returns division {
+    big.division_is_unique(
+      number.value(),
+      divisor,
+      division.quotient.value(),
+      division.remainder.value(),
+    )
+  }
 }

@@ -29,6 +29,7 @@ fn divide_for_digit(
   claim if budget.covers(max(number.value(), divisor.number.value())) { succeeds }
 
   if divisor.width.to_int() is some(bits) and bits <= written_digits * digit_bits {
+    proof digit_adds_its_width(number.value(), divisor.number.value(), bits, digit_bits)
     found =
       written_out(number, bits + digit_bits).div_rem(written_out(divisor.number, bits)) else never
     return Division {
@@ -43,6 +44,8 @@ fn divide_for_digit(
   var quotient = half.shl(Giant.of(1), budget)
   var remainder = difference(number, product, budget).magnitude
   while remainder.compare(divisor.number, budget) >= 0 {
+    invariant quotient.value() * divisor.number.value() + remainder.value() == number.value()
+    invariant quotient.fits(budget) and remainder.fits(budget)
     decreases remainder.value()
 
     remainder = difference(remainder, divisor.number, budget).magnitude
@@ -60,11 +63,33 @@ fn estimate_half_digit(
   digit_bits: DigitWidth,
   budget: Budget,
 ) -> Giant fails TooLarge {
+  proved require number.value() < divisor.number.value() * pow2(digit_bits)
+  proved require divisor.width.value() > digit_bits
+  claim if succeeds {
+    2 * divisor.number.value() * result.value() <= number.value()
+  }
+
+  claim if budget.covers(max(number.value(), divisor.number.value())) { succeeds }
+
+  proof covered_bit_length_is_short(divisor.number.value(), divisor.width.value(), budget)
+
   kept = digit_bits + 1
   dropped = difference(divisor.width, Giant.of(kept), budget).magnitude
+  proof {
+    digit_adds_its_width(number.value(), divisor.number.value(), divisor.width.value(), digit_bits)
+    top_bits_are_few(number.value(), dropped.value(), kept + digit_bits)
+    top_bits_are_few(divisor.number.value(), dropped.value(), kept)
+  }
+
   top = written_out(number.shr(dropped, budget), kept + digit_bits)
   rounded_up = written_out(divisor.number.shr(dropped, budget), kept).add(Nat.from_u64(1))
   found = top.div_rem(rounded_up.add(rounded_up)) else never
+  proof estimate_is_not_too_high(
+    number.value(),
+    divisor.number.value(),
+    pow2(dropped.value()),
+    found.quotient.value(),
+  )
   Giant.from_nat(found.quotient, budget)
 }
 

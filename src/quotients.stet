@@ -72,15 +72,40 @@ fn long_division(number: Giant, divisor: Divisor, budget: Budget) -> Division fa
   claim if budget.covers(max(number.value(), divisor.number.value())) { succeeds }
 
   var runs = number.runs(), division = Division { quotient: Giant.of(0), remainder: Giant.of(0) }
+  proof width_is_bit_length(runs)
+  proof covered_bit_length_is_short(number.value(), width(runs), budget)
+  proof covered_bit_length_is_short(divisor.number.value(), divisor.width.value(), budget)
   spec var high = 0
   while not runs.is_empty() {
     invariant division.is_exact(high, divisor.number.value()) and division.fits(budget)
     invariant with_runs(high, runs) == number.value()
+    invariant if budget.covers(number.value()) { width(runs) <= Int.max_value() }
     decreases (width(runs), runs.size)
 
     digit_bits = digit_width(divisor.number, division.remainder)
     ahead = long_run_ahead(division.remainder, runs[runs.size - 1], digit_bits, divisor, budget)
+    spec before = runs
     piece = take_top_bits(edit runs, ahead?.length else Giant.of(digit_bits), budget)
+    proof {
+      cut_keeps_the_number(high, before, piece.runs, runs)
+      bringing_down(
+        division.quotient.value(),
+        division.remainder.value(),
+        piece.runs,
+        divisor.number.value(),
+      )
+      if ahead is some(run) {
+        run_ahead_is_the_digit(
+          run,
+          division.remainder.value(),
+          before,
+          piece.runs,
+          runs,
+          divisor.number.value(),
+        )
+      }
+    }
+
     division = match ahead?.bit {
       none => division.with_digit(piece, digit_bits, divisor, budget)
       some(0) => division.with_zeros(piece, budget)
@@ -102,6 +127,17 @@ fn long_run_ahead(
   divisor: Divisor,
   budget: Budget,
 ) -> Run? fails TooLarge {
+  proved require remainder.value() < divisor.number.value()
+  claim if succeeds and result is some(run) {
+    is_ahead(run, remainder.value(), next, divisor.number.value())
+  }
+
+  claim if succeeds and result is some(run) {
+    0 < run.length.value() <= max(next.length.value(), divisor.width.value())
+  }
+
+  claim if budget.covers(divisor.number.value()) { succeeds }
+
   zeros = zeros_ahead(remainder, next, divisor, budget)
   if zeros.is_over(digit_bits) { return Run { bit: 0, length: zeros } }
 
@@ -112,9 +148,28 @@ fn long_run_ahead(
 // Returns how many bits can be brought down before the remainder might reach the divisor.
 fn zeros_ahead(remainder: Giant, next: Run, divisor: Divisor, budget: Budget) -> Giant
     fails TooLarge {
+  proved require remainder.value() < divisor.number.value()
+  claim if succeeds {
+    has_room_for(result.value(), remainder.value(), next, divisor.number.value())
+  }
+
+  claim if succeeds {
+    result.value() <= max(next.length.value(), divisor.width.value())
+  }
+
+  claim if budget.covers(divisor.number.value()) { succeeds }
+
   if remainder.is_zero() and next.bit == 0 { return next.length }
 
-  room = difference(divisor.width, remainder.bit_length(budget), budget).magnitude
+  used = remainder.bit_length(budget)
+  proof shorter_number_has_room(
+    remainder.value(),
+    used.value(),
+    divisor.number.value(),
+    divisor.width.value(),
+  )
+  proof covered_bit_length_is_short(divisor.number.value(), divisor.width.value(), budget)
+  room = difference(divisor.width, used, budget).magnitude
   if room.is_zero() { room } else { room.predecessor(budget) }
 }
 
@@ -128,14 +183,24 @@ type Piece { runs: List<Run>, width: Giant }
 
 // Takes `count` bits off the top of the runs, or all of them if there are no more than that.
 fn take_top_bits(edit runs: List<Run>, count: Giant, budget: Budget) -> Piece fails TooLarge {
+  claim if succeeds { is_cut(old runs, result.runs, runs) }
+  claim if succeeds { result.width.value() == min(count.value(), width(old runs)) }
+  claim if succeeds and width(old runs) <= count.value() { runs.is_empty() }
+  claim if max(count.value(), width(old runs)) <= Int.max_value() { succeeds }
+
   var wanted = count
   for at in reverse 0..runs.size {
+    invariant wanted.value() == count.value() - width(runs[at..])
+
+    proof runs_can_be_cut(0, runs, at)
+    proof runs_can_be_cut(0, runs[at..], 1)
     Run { bit, length } = runs[at]
     gap = difference(wanted, length, budget)
     if gap.is_negative {
       var taken = runs.split_off(at)
       taken[0] = Run { bit, length: wanted }
       runs.push(Run { bit, length: gap.magnitude })
+      proof cutting_a_run(old runs, at, taken, runs)
       return Piece { runs: taken, width: count }
     }
 
@@ -147,6 +212,16 @@ fn take_top_bits(edit runs: List<Run>, count: Giant, budget: Budget) -> Piece fa
 
 // Brings down a piece where the quotient is all zeros.
 fn Division.with_zeros(self, piece: Piece, budget: Budget) -> Division fails TooLarge {
+  spec quotient = @quotient.value() * pow2(piece.width.value())
+  spec remainder = with_runs(@remainder.value(), piece.runs)
+  claim if succeeds {
+    result.quotient.value() == quotient
+      and result.remainder.value() == remainder
+      and result.fits(budget)
+  }
+
+  claim if budget.covers(max(quotient, remainder)) { succeeds }
+
   Division {
     quotient: @quotient.shl(piece.width, budget),
     remainder: append_runs(@remainder, piece.runs, budget),
@@ -156,7 +231,28 @@ fn Division.with_zeros(self, piece: Piece, budget: Budget) -> Division fails Too
 // Brings down a piece where the quotient is all ones.
 fn Division.with_ones(self, piece: Piece, divisor: Divisor, budget: Budget) -> Division
     fails TooLarge {
+  spec number = with_runs(@remainder.value(), piece.runs)
+  spec whole =
+    with_runs(@quotient.value() * divisor.number.value() + @remainder.value(), piece.runs)
+  proved require @remainder.value() < divisor.number.value()
+  proved require number >= (pow2(piece.width.value()) - 1) * divisor.number.value()
+  claim if succeeds {
+    result.is_exact(whole, divisor.number.value()) and result.fits(budget)
+  }
+
+  claim if budget.covers(max(whole, divisor.number.value())) { succeeds }
+
+  proof bringing_down(@quotient.value(), @remainder.value(), piece.runs, divisor.number.value())
+
   inverse = piece.runs.map(run => run.inverse())
+  proof mirroring_a_step(@remainder.value(), piece.runs, inverse, divisor.number.value())
+  proof appending_a_digit(
+    @quotient.value(),
+    @remainder.value(),
+    piece.runs,
+    divisor.number.value(),
+    pow2(piece.width.value()) - 1,
+  )
   mirrored = append_runs(divisor.mirror(@remainder, budget), inverse, budget)
   Division {
     quotient: append_run(@quotient, 1, piece.width, budget),
@@ -172,6 +268,25 @@ fn Division.with_digit(
   divisor: Divisor,
   budget: Budget,
 ) -> Division fails TooLarge {
+  spec whole =
+    with_runs(@quotient.value() * divisor.number.value() + @remainder.value(), piece.runs)
+  proved require @remainder.value() < divisor.number.value(), piece.width.value() <= digit_bits
+  claim if succeeds {
+    result.is_exact(whole, divisor.number.value()) and result.fits(budget)
+  }
+
+  claim if budget.covers(max(whole, divisor.number.value())) { succeeds }
+
+  proof bringing_down(@quotient.value(), @remainder.value(), piece.runs, divisor.number.value())
+  proof pow2_grows(piece.width.value(), digit_bits)
+
   digit = divide_for_digit(append_runs(@remainder, piece.runs, budget), divisor, digit_bits, budget)
+  proof appending_a_digit(
+    @quotient.value(),
+    @remainder.value(),
+    piece.runs,
+    divisor.number.value(),
+    digit.quotient.value(),
+  )
   Division { ..digit, quotient: @quotient.shl(piece.width, budget).add(digit.quotient, budget) }
 }

@@ -1,0 +1,158 @@
+// Lemmas for long division.
+
+part of giant
+
+// The bits of `whole` are those of `upper`, followed by those of `lower`.
+spec fn is_cut(whole: [Run], upper: [Run], lower: [Run]) -> Bool {
+  width(whole) == width(upper) + width(lower)
+    and with_runs(0, whole) == with_runs(with_runs(0, upper), lower)
+}
+
+proof fn cutting_a_run(whole: [Run], at: Int, upper: [Run], lower: [Run]) {
+  require 0 <= at < whole.size, upper.size > 0, lower.size == at + 1
+  require identical(upper[1..], whole[at + 1..]), identical(lower[..at], whole[..at])
+  require upper[0].bit == whole[at].bit, lower[at].bit == whole[at].bit
+  require upper[0].length.value() + lower[at].length.value() == whole[at].length.value()
+  claim is_cut(whole, upper, lower)
+    and width(upper) == width(whole[at + 1..]) + upper[0].length.value()
+
+  runs_can_be_cut(0, whole, at + 1)
+  runs_can_be_cut(0, upper, 1)
+  equal_runs_merge(
+    with_runs(0, upper[1..]),
+    whole[at].bit,
+    upper[0].length.value(),
+    lower[at].length.value(),
+  )
+}
+
+proof fn cut_keeps_the_number(high: Int, whole: [Run], upper: [Run], lower: [Run]) {
+  require is_cut(whole, upper, lower)
+  claim with_runs(high, whole) == with_runs(with_runs(high, upper), lower)
+
+  runs_shift_what_is_above(high, whole)
+  runs_shift_what_is_above(high, upper)
+  runs_shift_what_is_above(with_runs(0, upper), lower)
+  runs_shift_what_is_above(with_runs(high, upper), lower)
+  pow2_of_sum(width(upper), width(lower))
+}
+
+proof fn cut_within_the_top_run(whole: [Run], upper: [Run], lower: [Run]) {
+  spec top = whole[whole.size - 1]
+
+  require is_cut(whole, upper, lower), whole.size > 0
+
+  claim if width(upper) <= top.length.value() {
+    with_runs(0, upper) == with_run(0, top.bit, width(upper))
+  }
+
+  if width(upper) <= top.length.value() {
+    top_run_is_a_prefix(0, whole, width(upper))
+    runs_shift_what_is_above(with_runs(0, upper), lower)
+  }
+}
+
+proof fn bringing_down(quotient: Int, remainder: Int, runs: [Run], divisor: Int) {
+  spec shifted = quotient * pow2(width(runs))
+
+  require quotient >= 0, 0 <= remainder < divisor
+
+  claim with_runs(quotient * divisor + remainder, runs)
+    == shifted * divisor + with_runs(remainder, runs)
+  claim 0 <= shifted <= shifted * divisor
+  claim with_runs(remainder, runs) < divisor * pow2(width(runs))
+
+  runs_shift_what_is_above(quotient * divisor + remainder, runs)
+  runs_shift_what_is_above(remainder, runs)
+}
+
+proof fn appending_a_digit(quotient: Int, remainder: Int, runs: [Run], divisor: Int, digit: Int) {
+  spec longer = quotient * pow2(width(runs)) + digit
+  spec left = with_runs(remainder, runs) - digit * divisor
+
+  require quotient >= 0, 0 <= remainder < divisor, digit >= 0, left >= 0
+
+  claim longer <= longer * divisor + left
+  claim longer * divisor + left == with_runs(quotient * divisor + remainder, runs)
+
+  bringing_down(quotient, remainder, runs, divisor)
+}
+
+// The remainder stays below the divisor while `count` bits are brought down, starting with `next`.
+spec fn has_room_for(count: Int, remainder: Int, next: Run, divisor: Int) -> Bool {
+  (remainder + 1) * pow2(count) <= divisor
+    or (remainder == 0 and next.bit == 0 and count <= next.length.value())
+}
+
+// The quotient goes on with this run.
+spec fn is_ahead(run: Run, remainder: Int, next: Run, divisor: Int) -> Bool {
+  if run.bit == 0 {
+    has_room_for(run.length.value(), remainder, next, divisor)
+  } else {
+    has_room_for(run.length.value(), divisor - 1 - remainder, next.inverse(), divisor)
+  }
+}
+
+proof fn shorter_number_has_room(number: Int, bits: Int, divisor: Int, divisor_bits: Int) {
+  require 0 <= number < divisor, bits >= 0, divisor_bits >= 0
+  require has_bit_length(number, bits), has_bit_length(divisor, divisor_bits)
+  claim bits <= divisor_bits
+  claim if bits < divisor_bits { (number + 1) * pow2(divisor_bits - bits - 1) <= divisor }
+
+  if bits > divisor_bits { pow2_grows(divisor_bits, bits - 1) }
+  if bits < divisor_bits { pow2_of_sum(bits, divisor_bits - bits - 1) }
+}
+
+proof fn run_ahead_is_the_digit(
+  run: Run,
+  remainder: Int,
+  whole: [Run],
+  upper: [Run],
+  lower: [Run],
+  divisor: Int,
+) {
+  spec number = with_runs(remainder, upper)
+
+  require is_cut(whole, upper, lower), whole.size > 0, width(upper) <= run.length.value()
+  require 0 <= remainder < divisor, is_ahead(run, remainder, whole[whole.size - 1], divisor)
+
+  claim if run.bit == 0 { number < divisor } else { number >= (pow2(width(upper)) - 1) * divisor }
+
+  cut_within_the_top_run(whole, upper, lower)
+  runs_shift_what_is_above(remainder, upper)
+  pow2_grows(width(upper), run.length.value())
+}
+
+proof fn mirroring_a_step(remainder: Int, runs: [Run], inverse: [Run], divisor: Int) {
+  require identical(inverse, runs.map(run => run.inverse()))
+  claim with_runs(divisor - 1 - remainder, inverse)
+    == divisor * pow2(width(runs)) - 1 - with_runs(remainder, runs)
+
+  inverting_negates(divisor - 1 - remainder, runs, inverse)
+  runs_shift_what_is_above(remainder - divisor, runs)
+  runs_shift_what_is_above(remainder, runs)
+}
+
+proof fn digit_adds_its_width(number: Int, divisor: Int, bits: Int, digit_bits: Int) {
+  require bits >= 0, digit_bits >= 0, divisor < pow2(bits), number < divisor * pow2(digit_bits)
+  claim number < pow2(bits + digit_bits)
+
+  pow2_of_sum(bits, digit_bits)
+}
+
+proof fn top_bits_are_few(number: Int, dropped: Int, kept: Int) {
+  require dropped >= 0, kept >= 0, 0 <= number < pow2(dropped + kept)
+  claim number / pow2(dropped) < pow2(kept)
+
+  pow2_of_sum(dropped, kept)
+}
+
+proof fn estimate_is_not_too_high(number: Int, divisor: Int, unit: Int, half: Int) {
+  require number >= 0, divisor > 0, unit > 0, half == number / unit / (2 * (divisor / unit + 1))
+  claim 2 * divisor * half <= number and half <= number
+
+  rounded_up = divisor / unit + 1
+  prove divisor <= rounded_up * unit
+  prove 2 * rounded_up * half <= number / unit
+  prove 2 * rounded_up * half * unit <= number
+}
