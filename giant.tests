@@ -49,11 +49,11 @@ test "composites that pass weaker tests for primes are factored" {
   expect_totient([149491, 747451, 34233211])
 }
 
-test "the totient is a period, so the search is never needed" (seed: u64) {
+test "Euler's theorem gives a period, so the search is never needed" (seed: u64) {
   var rng = random.new(seed)
   for bits in 1..=63 {
     modulus = 1 + rng.below(Int.max_value() >> (63 - bits))
-    expect repeats_after(totient(modulus), modulus)
+    expect repeats_after(euler_period(modulus), modulus)
   }
 }
 

@@ -36,12 +36,16 @@ fn repeats_after(period: Modulus, modulus: Modulus) -> Bool {
   power_mod(2, u64(modulus) + u64(period), modulus) == power_mod(2, u64(modulus), modulus)
 }
 
-// The totient is a period, by Euler's theorem. Neither that nor the factoring is proved here, so
-// it's checked, with a search to fall back on.
+// This is a period by Euler's theorem. Factors of two don't lengthen the cycle, and without them,
+// periods of periods come down to 1 in far fewer levels.
+fn euler_period(modulus: Modulus) -> Modulus { totient(modulus >> modulus.trailing_zeros()) }
+
+// Neither Euler's theorem nor the factoring is proved here, so their answer is checked, with a
+// search to fall back on.
 fn find_period(modulus: Modulus) -> Modulus {
   claim is_period(result, modulus)
 
-  period = totient(modulus)
+  period = euler_period(modulus)
   if repeats_after(period, modulus) { period } else { search_for_period(modulus) }
 }
 

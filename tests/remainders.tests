@@ -1,5 +1,5 @@
 import big { Nat }
-import giant { DivisionByZero, Giant }
+import giant { Budget, DivisionByZero, Giant, Run }
 import ./samples { Length, Shape, build, giant_of, nat, nat_of }
 
 type Divisor = Int where it >= 1
@@ -44,6 +44,21 @@ test tall_tower_rem {
   9223372036854775807       => 65536
   9223372036854775783       => 8690763156434793141
   9223371873002223329       => 7979939724511613448
+}
+
+test "the levels that can't change a remainder aren't visited" {
+  // Each level shares one number between two lengths, so this counts over 2^50 runs in little
+  // memory.
+  budget = Budget { max_runs: 1 << 56 }
+  var number = Giant.tower(5), length = number
+  for _ in 0..50 {
+    length = number
+    number = Giant.from_runs([Run { bit: 0, length }, Run { bit: 1, length }], budget)
+  }
+
+  divisor = each(3, 1 << 62, 10_000_000_000)
+  power = i128(Giant.power_of_two(length, budget).rem(divisor))
+  expect number.rem(divisor) == power * (power - 1) % divisor
 }
 
 test "there's no remainder by zero" {
