@@ -11,8 +11,14 @@ fn goodstein_4_last_base() -> Giant {
   base.decrement()
 }
 
+// Returns how many ways there are to choose 3 of n things.
+fn triples(n: Giant) -> Giant {
+  n.mul(n.decrement()).mul(n.sub(Giant.of(2))).div_rem(Giant.of(6)).quotient
+}
+
 fn main() {
   for n in 0..4 { Console.print("A(4, {n}) = {ackermann_4(u8(n))}") }
+  Console.print("The last ten digits of A(4, 3) are {ackermann_4(3).rem(10_000_000_000)}")
 
   base = goodstein_4_last_base()
   Console.print("The Goodstein sequence from 4 ends at base {base}")
@@ -24,9 +30,10 @@ fn main() {
   things = Giant.tower(6)
   pairs = things.mul(things.decrement()).shr(Giant.of(1))
   Console.print("{things} things make {pairs} pairs")
+  Console.print("Three times as many make {triples(things.mul(Giant.of(3)))} triples")
 
   square = pairs.mul(pairs, Budget { max_runs: 5 }) catch refusal {
-    Console.print("Squaring that on a tiny budget is refused: {refusal}")
+    Console.print("Squaring the pairs on a tiny budget is refused: {refusal}")
     return
   }
 

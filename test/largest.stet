@@ -1,6 +1,9 @@
 // Runs each operation on the widest numbers that the default budget allows, and on the deepest that
 // any budget does.
-import giant { Budget, Giant, Run, TooLarge }
+import giant { Budget, Division, Giant, Run, TooLarge }
+
+// The greatest prime that an Int holds.
+const prime = 9223372036854775783
 
 fn main() {
   try_widest()
@@ -21,6 +24,14 @@ fn try_widest() {
   verify(wide.add(half) == ones and ones.sub(half) == wide, "it adds and subtracts")
   verify(wide.compare(wide.increment()) == -1, "it compares")
   verify(half.mul(Giant.of(3)) == ones.decrement(), "it multiplies")
+  verify(
+    ones.div_rem(Giant.of(3)) == Division { quotient: half, remainder: Giant.of(1) },
+    "it divides",
+  )
+  divisor = wide.shr(Giant.of(50_000)).increment()
+  Division { quotient, remainder } = wide.div_rem(divisor)
+  verify(quotient.mul(divisor).add(remainder) == wide, "it divides by a wide number")
+  verify(Giant.of(wide.rem(prime)) == wide.div_rem(Giant.of(prime)).remainder, "it has a remainder")
   verify(is_refused(() => wide.shl(Giant.of(1))), "one more run is refused")
 
   var power = Giant.of(3)
@@ -39,6 +50,8 @@ fn try_deepest() {
   verify(less.compare(next_tallest, budget) == 1, "it compares")
   verify(tall.mul(tall, budget).shr(next_tallest, budget) == tall, "it multiplies and shifts")
   verify(tall.shr(tall, budget).is_zero(), "it can be shifted out")
+  verify(less.mul(tall, budget).div_rem(less, budget).quotient == tall, "it divides")
+  verify(tall.rem(prime) == Giant.tower(500).rem(prime), "tall towers have the same remainder")
   verify(is_refused(() => tall.add(next_tallest, budget)), "a sum with too many runs is refused")
   verify(is_refused(() => Giant.power_of_two(tall, budget)), "one more level is refused")
 }
