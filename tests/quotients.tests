@@ -37,6 +37,13 @@ test "so does division by a number too wide to write out" (
   }
 }
 
+test "numbers of 100,000 bits divide within a test's limits, however long their runs are" {
+  length = each(1, 33, 300, 5000)
+  bits = ("1".repeat(length) + "0".repeat(length)).repeat(25_000 / length) + "1"
+  divisor = Nat.parse_radix(bits, 2, bits.size) else panic("those are binary digits")
+  expect_plain_division(each(nat(1).shl(100_000), nat(3).pow(63_000)), divisor)
+}
+
 test "10^40 is one more than a multiple of 10^20 + 1" {
   root = Giant.from_nat(nat(10).pow(20))
   expect root.mul(root).div_rem(root.increment()) == division_of(root.decrement(), 1)
@@ -68,6 +75,13 @@ test "the ways to choose 3 of a giant number can be counted" {
   others = n.decrement().mul(n.sub(Giant.of(2)))
   expect n.mul(others).div_rem(Giant.of(6))
     == division_of(Giant.tower(6).shr(Giant.of(1)).mul(others), 0)
+}
+
+test "those of a tower can't be stored, though the division leaves nothing over" {
+  n = Giant.tower(6)
+  product = n.mul(n.decrement()).mul(n.sub(Giant.of(2)))
+  expect product.rem(6) == 0
+  expect product.div_rem(Giant.of(6)) fails :runs(100_000)
 }
 
 fn expect_undone(quotient: Giant, divisor: Giant, remainder: Giant) {
@@ -164,3 +178,4 @@ expect Giant.of(0).div_rem(Giant.tower(6)) == division_of(Giant.of(0), 0)
 expect Giant.tower(500).div_rem(Giant.of(1)) == division_of(Giant.tower(500), 0)
 expect Giant.tower(7).div_rem(Giant.tower(6).decrement()) fails :runs(100_000)
 expect Giant.tower(9).div_rem(Giant.of(1), Budget { max_depth: 4 }) fails :depth(4)
+expect Giant.tower(500).div_rem(Giant.tower(499)) fails :runs(100_000)
