@@ -1,7 +1,10 @@
 # Notes
 
 ## Open questions
-None.
+- Must the remainder alone be quick even for a number that counts trillions of runs? A huge budget can
+  make one in little memory, by using the same length many times at each level. Here `rem` visits a
+  length each time it's used, as `==` does, so for some divisors it would take years. Avoiding that
+  needs a way to tell that two lengths share their memory.
 
 ## What must always hold
 1. Every answer is exact. It's what ordinary integers would give, if they could hold it.

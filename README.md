@@ -16,6 +16,11 @@ fn main() {
   Console.print("{less.mul(less)}")  // 2^(2^65537) - 3*2^(2^65536 + 1) + 9
   Console.print("{less.compare(tower)}")  // -1
   Console.print("{tower.sub(less)}")  // 3
+
+  division = tower.mul(tower).div_rem(less)
+  Console.print("{division.quotient}")  // 2^(2^65536) + 3
+  Console.print("{division.remainder}")  // 9
+  Console.print("{less.rem(10_000_000_000)}")  // 7437428733
 }
 ```
 
@@ -26,6 +31,8 @@ demo/main.stet has more. Build it with `stet build demo/main.stet -o tmp/demo`, 
 | Make a number | `Giant.of(int)`, `Giant.from_nat(nat)`, `Giant.from_runs(runs)`, `Giant.power_of_two(n)`, `Giant.tower(height)` |
 | Count | `a.increment()`, `a.decrement()` |
 | Do arithmetic | `a.add(b)`, `a.sub(b)`, `a.mul(b)`, `a.shl(n)`, `a.shr(n)`, where `n` is a Giant too |
+| Divide | `a.div_rem(b)`, which gives a `Division` with the `quotient`, rounded down, and the `remainder` |
+| Find a remainder alone | `a.rem(int)`, which gives an Int |
 | Compare | `a == b`, or `a.compare(b)`, which gives -1, 0 or 1 |
 | Look at its bits | `a.is_zero()`, `a.is_odd()`, `a.bit_length()`, `a.runs()` |
 | Get an ordinary integer, or none | `a.to_int()`, `a.to_nat(max_bits)` |
@@ -36,9 +43,30 @@ demo/main.stet has more. Build it with `stet build demo/main.stet -o tmp/demo`, 
 small even to compare the two numbers, `sub` fails with `TooLarge`. A Giant can't be a Map's key, but
 its text can, since each number has its own.
 
+`div_rem` and `rem` fail with `DivisionByZero` if the divisor is 0, whatever the number and the budget.
+
+## Which quotients can't be stored
+
+A quotient often has far more runs than the two numbers, and `div_rem` then fails with `TooLarge`.
+While a division goes along a long run, the quotient's bits repeat, as a fraction's digits do. Unless
+they settle into all zeros or all ones, each repeat adds runs. With T(n) for `tower(n)`:
+
+| Quotient | Why it's refused |
+|-|-|
+| T(6) / 3 | It's 0101… all the way down. A tall tower divided by any Int but a power of two repeats like that. |
+| T(7) / (T(6) - 1) | Its runs are long, but it has a one in every T(5) bits, for T(6) bits. |
+| n(n - 1)(n - 2) / 6, for n = T(6) | Nothing is left over, but a third of n - 1 is 0101… too. For n = 3 × T(6), it fits. |
+| T(500) / T(499) | It's a power of two, but its exponent T(499) - T(498) is over the default budget. |
+
+Division does undo a product of numbers with few runs, given room for the numbers on the way.
+
+`rem` needs no quotient and takes no budget. It answers for every number, and every divisor from 1 to
+2^63 - 1. On a number with a few runs, it takes under 1 µs for a divisor of 3. It may have to factor
+the divisor, on each call, which takes about 20 ms for a product of two 32-bit primes.
+
 ## The budget
 
-Each call that works out a number takes a `Budget` as an optional last argument, and so does
+Each call that works out a Giant takes a `Budget` as an optional last argument, and so does
 `compare`, as in `a.mul(b, Budget { max_runs: 1_000_000 })`. If the result, or a number on the way to
 it, would be over that budget, the call fails with `TooLarge`, which names the limit.
 
@@ -60,13 +88,18 @@ at each level of nesting, so one sum of numbers 120 levels deep takes 500 MB bef
 refuses it. `to_nat` is limited only by `max_bits`, and stops the program if memory runs out.
 
 The budget doesn't limit time. A typical decrement takes about 40 ns, and adding two numbers with
-50,000 short runs takes 5 ms. These two take quadratic time, which is minutes for tens of thousands
-of runs:
+50,000 short runs takes 5 ms. Dividing numbers of 100,000 bits takes under 0.1 s. These three take
+quadratic time, which is minutes or more for tens of thousands of runs:
 
 - Multiplying takes a step for each pair of runs of 32 bits or more: 3 s for two numbers with 2,000 each.
+- Dividing visits all of the divisor's runs for each long run of the quotient: 4 s if each has 300 giant
+  runs. A refusal comes only when the budget is used up, which can take 20 s for a divisor with 100.
 - In `add`, `sub`, `shr` and `from_runs`, one run or count may span many runs whose giant lengths are all
   unlike: 3 s for 8,000 runs of lengths 1, 4, 16 and so on. `compare` subtracts only if a bit length
   is refused.
+
+`rem` takes up to a few µs for each run that `stored_runs` counts. A length that's used many times
+counts each time, so a huge budget can make a number that's small in memory but takes years.
 
 ## What's proved
 
@@ -81,6 +114,10 @@ claims of Stet's own `big` and standard library as given.
 - No call that takes a budget returns a number that's over it.
 - A subtraction that would go below zero fails. It fails with `BelowZero` unless `compare` is refused
   for the same numbers and budget, and no other subtraction does.
+- The quotient times the divisor, plus the remainder, is exactly the number, and the remainder is less
+  than the divisor. `rem` gives that same remainder.
+- `rem` gives the exact remainder for every number and every divisor but 0.
+- Both fail with `DivisionByZero` just when the divisor is 0.
 - What's printed is a well-formed expression whose value is exactly the number, so no two numbers
   print alike. src/notation.stet defines how the text is read.
 - `to_int` and `to_nat` give none only for a number that doesn't fit.
@@ -96,6 +133,7 @@ at most `max_runs` + 63 bits, which is 100,063 by default, or at most 63 if `max
 | `add`, `from_runs` | the answer is ordinary |
 | `sub` | both numbers are ordinary |
 | `mul` | twice the answer is ordinary, or the answer fits in an Int |
+| `a.div_rem(b)` | both numbers are ordinary, or `a` fits the budget and `a.compare(b)` gives -1 on it |
 | `a.shl(n)` | the answer is ordinary, or `a` is odd and the answer fits the budget |
 | `a.shr(n)` | `a` is ordinary, `n` is deeper than `a`, or `a.compare(n)` or `a.bit_length().compare(n)` gives -1 or 0 on that budget |
 | `bit_length` | the number is ordinary |
@@ -106,6 +144,11 @@ at most `max_runs` + 63 bits, which is 100,063 by default, or at most 63 if `max
 - That other calls on giant numbers give an answer. Tests try the laws of arithmetic on them, and
   that on one budget, arithmetic on numbers such as a tower plus 3, or times 3, is refused only if its
   answer doesn't fit. That isn't so of every number or budget, as "The budget" shows.
+- That on the default budget, `div_rem` undoes a product of two numbers such as a tower plus, minus or
+  times an Int, up to height 100, and that it takes a long run in one step.
+- That `rem` is quick. It finds how often the powers of two repeat by factoring, and checks that on
+  every call. If the factoring were wrong, it would fall back on a search that's proved right, but is
+  far too slow for a large divisor.
 - Which limit a `TooLarge` names.
 - That `compare` and `bit_length` are quick on numbers with many long runs.
 - Which form a number prints in, and that it's short. Tests try both sides of each edge between digits,
@@ -113,5 +156,5 @@ at most `max_runs` + 63 bits, which is 100,063 by default, or at most 63 if `max
 - That the stack is enough. A script runs the widest and deepest numbers. Every recursive call checks
   the stack at run time, and the 4 unproved guards that `stet add` reports are among those checks.
 
-It's checked at run time that an Int given to `of` or `tower` isn't negative, that a run's bit is 0
-or 1, and that limits are in range. A caller that breaks one of those panics.
+It's checked at run time that an Int given to `of`, `tower` or `rem` isn't negative, that a run's bit is
+0 or 1, and that limits are in range. A caller that breaks one of those panics.
