@@ -66,18 +66,6 @@ proof fn bringing_down(quotient: Int, remainder: Int, runs: [Run], divisor: Int)
   runs_shift_what_is_above(remainder, runs)
 }
 
-proof fn appending_a_digit(quotient: Int, remainder: Int, runs: [Run], divisor: Int, digit: Int) {
-  spec longer = quotient * pow2(width(runs)) + digit
-  spec left = with_runs(remainder, runs) - digit * divisor
-
-  require quotient >= 0, 0 <= remainder < divisor, digit >= 0, left >= 0
-
-  claim longer <= longer * divisor + left
-  claim longer * divisor + left == with_runs(quotient * divisor + remainder, runs)
-
-  bringing_down(quotient, remainder, runs, divisor)
-}
-
 // The remainder stays below the divisor while `count` bits are brought down, starting with `next`.
 spec fn has_room_for(count: Int, remainder: Int, next: Run, divisor: Int) -> Bool {
   (remainder + 1) * pow2(count) <= divisor
@@ -120,7 +108,6 @@ proof fn run_ahead_is_the_digit(
 
   cut_within_the_top_run(whole, upper, lower)
   runs_shift_what_is_above(remainder, upper)
-  pow2_grows(width(upper), run.length.value())
 }
 
 proof fn mirroring_a_step(remainder: Int, runs: [Run], inverse: [Run], divisor: Int) {
@@ -143,8 +130,6 @@ proof fn digit_adds_its_width(number: Int, divisor: Int, bits: Int, digit_bits: 
 proof fn top_bits_are_few(number: Int, dropped: Int, kept: Int) {
   require dropped >= 0, kept >= 0, 0 <= number < pow2(dropped + kept)
   claim number / pow2(dropped) < pow2(kept)
-
-  pow2_of_sum(dropped, kept)
 }
 
 proof fn estimate_is_not_too_high(number: Int, divisor: Int, unit: Int, half: Int) {
@@ -152,7 +137,8 @@ proof fn estimate_is_not_too_high(number: Int, divisor: Int, unit: Int, half: In
   claim 2 * divisor * half <= number and half <= number
 
   rounded_up = divisor / unit + 1
+
+  // The divisor was rounded up, and the number down.
   prove divisor <= rounded_up * unit
-  prove 2 * rounded_up * half <= number / unit
   prove 2 * rounded_up * half * unit <= number
 }

@@ -6,11 +6,8 @@ proof fn equal_powers_stay_equal(a: Int, b: Int, steps: Int, modulus: Modulus) {
   require a >= 0, b >= 0, steps >= 0, pow2(a) % modulus == pow2(b) % modulus
   claim pow2(a + steps) % modulus == pow2(b + steps) % modulus
 
-  big.congruent_by_multiple(pow2(a), pow2(b), pow2(a) / modulus - pow2(b) / modulus, modulus)
-  big.congruent_products(pow2(a), pow2(b), pow2(steps), pow2(steps), modulus)
   pow2_of_sum(a, steps)
   pow2_of_sum(b, steps)
-  big.same_remainder(pow2(a + steps), pow2(b + steps), modulus)
 }
 
 // Two of the first `modulus + 1` powers of two have the same remainder.
@@ -21,7 +18,6 @@ proof fn some_period_exists(modulus: Modulus) {
     prove every b in 0..=modulus {
       every a in 0..b { pow2(a) % modulus != pow2(b) % modulus }
     } by {
-      prove not is_period(b - a, modulus)
       if pow2(a) % modulus == pow2(b) % modulus {
         equal_powers_stay_equal(a, b, modulus - a, modulus)
       }
@@ -55,37 +51,5 @@ proof fn reducing_an_exponent(exponent: Int, period: Modulus, modulus: Modulus) 
   claim pow2(exponent) % modulus == pow2(modulus + offset.floor_mod(period)) % modulus
 
   count = exponent / period + offset.floor_div(period)
-  prove exponent == modulus + offset.floor_mod(period) + count * period
   whole_periods_change_nothing(modulus + offset.floor_mod(period), count, period, modulus)
-}
-
-proof fn reducing_a_run(
-  number: Int,
-  high: Int,
-  bit: Bit,
-  length: Int,
-  place: Int,
-  low: Int,
-  modulus: Modulus,
-) {
-  spec before = with_run(high, bit, length) * place + low
-  spec product = place * (pow2(length) % modulus)
-  spec above = product % modulus
-  spec sum = low + above + modulus - place
-
-  require big.is_congruent(number, before, modulus), low >= 0, 0 <= place < modulus
-
-  claim big.is_congruent(number, high * above + if bit == 1 { sum % modulus } else { low }, modulus)
-
-  after = high * above + if bit == 1 { sum % modulus } else { low }
-  dropped = place * (pow2(length) / modulus) + product / modulus
-  prove place * pow2(length) == above + dropped * modulus
-  big.multiply_both_sides(high + bit, place * pow2(length), above + dropped * modulus)
-  big.congruent_by_multiple(
-    before,
-    after,
-    (high + bit) * dropped + bit * (sum / modulus - 1),
-    modulus,
-  )
-  big.congruence_is_transitive(number, before, after, modulus)
 }

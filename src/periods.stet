@@ -32,7 +32,6 @@ fn repeats_after(period: Modulus, modulus: Modulus) -> Bool {
   claim result == is_period(period, modulus)
 
   proof powers_agree(modulus)
-  proof powers_agree(modulus + period)
   power_mod(2, u64(modulus) + u64(period), modulus) == power_mod(2, u64(modulus), modulus)
 }
 

@@ -29,7 +29,6 @@ fn prime_factor(number: Modulus) -> Modulus {
 
   var factor = number
   while not small_primes.all(base => is_probable_prime(factor, base)) {
-    invariant 1 < factor <= number
     decreases factor
 
     factor = proper_factor(factor) else break

@@ -192,7 +192,6 @@ fn take_top_bits(edit runs: List<Run>, count: Giant, budget: Budget) -> Piece fa
   for at in reverse 0..runs.size {
     invariant wanted.value() == count.value() - width(runs[at..])
 
-    proof runs_can_be_cut(0, runs, at)
     proof runs_can_be_cut(0, runs[at..], 1)
     Run { bit, length } = runs[at]
     gap = difference(wanted, length, budget)
@@ -246,13 +245,6 @@ fn Division.with_ones(self, piece: Piece, divisor: Divisor, budget: Budget) -> D
 
   inverse = piece.runs.map(run => run.inverse())
   proof mirroring_a_step(@remainder.value(), piece.runs, inverse, divisor.number.value())
-  proof appending_a_digit(
-    @quotient.value(),
-    @remainder.value(),
-    piece.runs,
-    divisor.number.value(),
-    pow2(piece.width.value()) - 1,
-  )
   mirrored = append_runs(divisor.mirror(@remainder, budget), inverse, budget)
   Division {
     quotient: append_run(@quotient, 1, piece.width, budget),
@@ -281,12 +273,5 @@ fn Division.with_digit(
   proof pow2_grows(piece.width.value(), digit_bits)
 
   digit = divide_for_digit(append_runs(@remainder, piece.runs, budget), divisor, digit_bits, budget)
-  proof appending_a_digit(
-    @quotient.value(),
-    @remainder.value(),
-    piece.runs,
-    divisor.number.value(),
-    digit.quotient.value(),
-  )
   Division { ..digit, quotient: @quotient.shl(piece.width, budget).add(digit.quotient, budget) }
 }

@@ -59,22 +59,10 @@ fn Giant.residue(self, moduli: [Modulus]) -> Word {
     decreases rest.stored_runs()
 
     match rest.form {
-      :word(top) => {
-        proof big.same_remainder(@value(), top * place + low, modulus)
-        return Int((i128(top) * place + low) % modulus)
-      }
+      :word(top) => return Int((i128(top) * place + low) % modulus)
       :node(node) => {
         // allow(deep-input): each round moves to a run length, so the number's depth bounds it.
         above = product_mod(place, power_of_two_mod(node.length, moduli), modulus)
-        proof reducing_a_run(
-          @value(),
-          node.high.value(),
-          node.bit,
-          node.length.value(),
-          place,
-          low,
-          modulus,
-        )
         if node.bit == 1 { low = Int((i128(low) + above + (modulus - place)) % modulus) }
         (rest, place) = (node.high, above)
       }
