@@ -154,7 +154,7 @@ at most `max_runs` + 63 bits, which is 100,063 by default, or at most 63 if `max
 - Which form a number prints in, and that it's short. Tests try both sides of each edge between digits,
   a flat sum and a factored one.
 - That the stack is enough. A script runs the widest and deepest numbers. Every recursive call checks
-  the stack at run time, and the 4 unproved guards that `stet add` reports are among those checks.
+  the stack at run time, and the 6 unproved guards that `stet add` reports are among those checks.
 
 It's checked at run time that an Int given to `of`, `tower` or `rem` isn't negative, that a run's bit is
 0 or 1, and that limits are in range. A caller that breaks one of those panics.

@@ -8,6 +8,7 @@ const prime = 9223372036854775783
 fn main() {
   try_widest()
   try_deepest()
+  try_many_giant_runs()
 }
 
 fn try_widest() {
@@ -54,6 +55,18 @@ fn try_deepest() {
   verify(tall.rem(prime) == Giant.tower(500).rem(prime), "tall towers have the same remainder")
   verify(is_refused(() => tall.add(next_tallest, budget)), "a sum with too many runs is refused")
   verify(is_refused(() => Giant.power_of_two(tall, budget)), "one more level is refused")
+}
+
+// These factors have too many runs for the generated tests, and their product far more.
+fn try_many_giant_runs() {
+  a = Giant.from_runs(List.filled_by(101, at => Run { bit: 1 - at % 2, length: Giant.tower(5) }))
+  b = Giant.from_runs(List.filled_by(101, at => Run {
+    bit: 1 - at % 2,
+    length: Giant.tower(4 + at % 3),
+  }))
+
+  remainder = b.decrement()
+  verify(a.mul(b).add(remainder).div_rem(b) == Division { quotient: a, remainder }, "it divides")
 }
 
 fn is_refused(operation: fn() -> Giant fails TooLarge) -> Bool {

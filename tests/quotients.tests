@@ -1,6 +1,6 @@
 import big { Nat }
 import giant { Budget, Division, DivisionByZero, Giant }
-import ./samples { Length, Shape, build, giant_of, nat, nat_of }
+import ./samples { FactorShape, Length, Shape, build, giant_of, nat, nat_of }
 
 fn division_of(quotient: Giant, remainder: Int) -> Division {
   Division { quotient, remainder: Giant.of(remainder) }
@@ -95,9 +95,9 @@ test "the greatest remainder doesn't round the quotient up" {
 }
 
 test "division undoes a giant product plus a remainder" (
-  first: Shape,
-  second: Shape,
-  third: Shape,
+  first: FactorShape,
+  second: FactorShape,
+  third: FactorShape,
 ) {
   (quotient, remainder) = (build(first), build(second))
   divisor = remainder.add(build(third)).increment()
@@ -141,12 +141,13 @@ test "the remainder alone is division's remainder" (shape: Shape, divisor: Small
 }
 
 test "under any budget, a division is exact or is refused" (
-  first: Shape,
-  second: Shape,
+  first: FactorShape,
+  second: FactorShape,
   max_runs: u8,
 ) {
   (quotient, divisor) = (build(first), build(second).increment())
-  division = quotient.mul(divisor).div_rem(divisor, Budget { max_runs }) catch :runs(limit) {
+  product = quotient.mul(divisor)
+  division = product.div_rem(divisor, Budget { max_runs }) catch :runs(limit) {
     expect limit == max_runs
     return
   }

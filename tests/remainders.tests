@@ -1,6 +1,6 @@
 import big { Nat }
 import giant { Budget, DivisionByZero, Giant, Run }
-import ./samples { Length, Shape, build, giant_of, nat, nat_of }
+import ./samples { FactorShape, Length, Shape, build, giant_of, nat, nat_of }
 
 type Divisor = Int where it >= 1
 
@@ -30,11 +30,18 @@ test "giant powers have the right remainders" (lengths: List<Length>, divisor: D
   expect_remainder_of_power(nat_of(lengths), divisor)
 }
 
-test "remainders follow giant sums and products" (first: Shape, second: Shape, divisor: Divisor) {
+test "remainders follow giant sums" (first: Shape, second: Shape, divisor: Divisor) {
   (a, b) = (build(first), build(second))
-  (x, y) = (i128(a.rem(divisor)), b.rem(divisor))
-  expect a.add(b).rem(divisor) == (x + y) % divisor
-  expect a.mul(b).rem(divisor) == x * y % divisor
+  expect a.add(b).rem(divisor) == (i128(a.rem(divisor)) + b.rem(divisor)) % divisor
+}
+
+test "remainders follow giant products" (
+  first: FactorShape,
+  second: FactorShape,
+  divisor: Divisor,
+) {
+  (a, b) = (build(first), build(second))
+  expect a.mul(b).rem(divisor) == i128(a.rem(divisor)) * b.rem(divisor) % divisor
 }
 
 fn tall_tower_rem(divisor: Divisor) -> Int { Giant.tower(500).rem(divisor) }

@@ -45,3 +45,11 @@ pub fn alternating(lengths: [Giant]) -> Giant {
     Run { bit: (lengths.size - at) % 2, length: lengths[at] }
   }))
 }
+
+// A product has runs for each pair of its factors' runs. With hundreds in each, it takes minutes to
+// work out or to divide, or is over the default budget.
+pub type FactorShape = Shape where count_parts(it) <= 40
+
+fn count_parts(shape: Shape) -> Int {
+  if shape is :runs(lengths) { 1 + lengths.sum(count_parts) } else { 1 }
+}
