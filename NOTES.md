@@ -1,10 +1,10 @@
 # Notes
 
 ## Open questions
-- Must the remainder alone be quick even for a number that counts trillions of runs? A huge budget can
-  make one in little memory, by using the same length many times at each level. Here `rem` visits a
-  length each time it's used, as `==` does, so for some divisors it would take years. Avoiding that
-  needs a way to tell that two lengths share their memory.
+- Should an exponent above 200,000 be refused even on a budget with a run for each bit of the power?
+  The ticket on powers makes no exception, but rule 7 forbids that refusal, so here rule 7 wins.
+  3^200,001 has 316,995 bits, and I get it if `max_runs` is at least that. The price is that on a huge
+  budget, a power such as 3^(10^12) is tried, and runs out of time or memory.
 
 ## What must always hold
 1. Every answer is exact. It's what ordinary integers would give, if they could hold it.
@@ -21,6 +21,7 @@
 9. The quotient times the divisor, plus the remainder, is exactly my number, and the remainder is less
    than the divisor. The remainder alone is that same remainder.
 10. I always get the remainder alone for a divisor from 1 to 2^63 - 1, however giant my number is.
+11. Any power that I get is exactly the product of that many copies of the base.
 
 ## Other rules
 - Each call that works out a Giant or compares two has a budget, with a default. It limits how many runs
@@ -36,6 +37,15 @@
   of two numbers such as a tower plus, minus or times a small number, up to height 100 at least.
 - A number that fits the budget and is less than the divisor gives 0 and itself, whenever that budget
   is enough to compare the two.
+- The remainder alone may take time for every run that a number counts, even where one length is used
+  many times.
+- Any number to the power 0 is 1, and that includes 0. 0 to any other power is 0, and 1 to any power is
+  1. Those hold on any budget.
+- Any number to the power 1 is itself, unless it's over the budget, when rule 4 refuses it.
+- A base that's a power of two works with a giant exponent.
+- With any other base above 1, an exponent above 200,000 is refused as too large, unless rule 7 promises
+  an answer. The refusal comes at once, unless the power is too close to 2^`max_runs` for an estimate to
+  tell which is greater.
 - A number or a length below 2^63 is stored as one machine word, which is where the nesting ends.
 - A number prints as digits if it's below 2^63, or has no run of 32 bits or more.
 - Any other prints as a sum of multiples of powers of two, highest first, as in `3*2^200 - 2^100 + 5`.
