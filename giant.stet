@@ -22,6 +22,7 @@ part src/shifts
 part src/order
 part src/terms
 part src/products
+part src/powers
 part src/primes
 part src/periods
 part src/remainders
