@@ -89,3 +89,41 @@ test "a power may have nearly as many bits as the budget has runs" {
   wide = power(3, 60_000)
   expect wide.bit_length() == Giant.of(95_098) and wide.rem(10_000_000_000) == 9313200001
 }
+
+test "other bases are refused an exponent above 200,000" {
+  tower = Giant.tower(6)
+  expect power(3, 200_001) fails :runs(100_000)
+  expect Giant.of(10).pow(tower) fails :runs(100_000)
+  expect tower.increment().pow(Giant.of(1_000_000)) fails :runs(100_000)
+  expect power(4, 200_001) == Giant.power_of_two(Giant.of(400_002))
+}
+
+test "an exponent of 200,000 is tried, and the next is refused though its power would fit" {
+  budget = Budget { max_runs: 200_000 }
+  base = Giant.of(3).shl(each(Giant.of(0), Giant.tower(5)))
+  highest = base.pow(Giant.of(200_000), budget)
+  expect highest.mul(base, budget).fits(budget)
+  expect base.pow(Giant.of(200_001), budget) fails :runs(200_000)
+}
+
+test "a run for each bit is enough even for an exponent above 200,000" {
+  base = each(3, 6, 7)
+  plain = nat(u64(base)).pow(200_001)
+  bits = plain.bit_length()
+  budget = Budget { max_runs: bits, max_depth: 1 }
+  expect power(base, 200_001, budget) == Giant.from_nat(plain, budget)
+  expect power(base, 200_001, Budget { max_runs: bits - 1 }) fails :runs(_)
+  expect power(base, 200_001, Budget { max_runs: bits, max_depth: 0 }) fails :depth(0)
+}
+
+test "a hopeless power is refused at once, even on a budget that no memory could fill" {
+  budget = Budget { max_runs: 1 << 56 }
+  expect Giant.tower(6).increment().pow(Giant.of(200_001), budget) fails :runs(_)
+  expect Giant.tower(5).decrement().pow(Giant.of((1 << 40) + 1), budget) fails :runs(_)
+  expect power(3, Int.max_value(), budget) fails :runs(_)
+
+  // Each of these has just one bit too many.
+  expect power(3, 1_000_000_000_000, Budget { max_runs: 1584962500721 }) fails :runs(_)
+  expect power(3, 40_000_000_000_000_000, Budget { max_runs: 63398500028846247 }) fails :runs(_)
+  expect power(10, 1_000_000_000_000_000, Budget { max_runs: 3321928094887362 }) fails :runs(_)
+}
