@@ -36,6 +36,7 @@ part proofs/runs
 part proofs/sums
 part proofs/order
 part proofs/terms
+part proofs/powers
 part proofs/remainders
 part proofs/quotients
 part proofs/notation

@@ -37,7 +37,7 @@ pub fn Giant.mul(self, other: Giant, budget: Budget = Budget {}) -> Giant fails 
 // Takes off the zeros that a number ends with, which may be none.
 fn Giant.split_low_zeros(self) -> Split {
   proved require @value() > 0
-  claim result.value() == @value() and result.bit == 0
+  claim result.value() == @value() and result.bit == 0 and result.high.value() % 2 == 1
 
   if @is_odd() { Split.before(self) } else { @split() }
 }
