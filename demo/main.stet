@@ -31,6 +31,8 @@ fn main() {
   pairs = things.mul(things.decrement()).shr(Giant.of(1))
   Console.print("{things} things make {pairs} pairs")
   Console.print("Three times as many make {triples(things.mul(Giant.of(3)))} triples")
+  Console.print("With 8 colours, {things} things have {Giant.of(8).pow(things)} colourings")
+  Console.print("40 rounds of tripling multiply by {Giant.of(3).pow(Giant.of(40))}")
 
   square = pairs.mul(pairs, Budget { max_runs: 5 }) catch refusal {
     Console.print("Squaring the pairs on a tiny budget is refused: {refusal}")

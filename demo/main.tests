@@ -15,6 +15,8 @@ test "the demo prints the known values" {
     "That's not above A(4, 3)",
     "2^(2^65536) things make 2^(2^65537 - 1) - 2^(2^65536 - 1) pairs",
     "Three times as many make 9*2^(3*2^65536 - 1) - 9*2^(2^65537 - 1) + 2^(2^65536) triples",
+    "With 8 colours, 2^(2^65536) things have 2^(3*2^(2^65536)) colourings",
+    "40 rounds of tripling multiply by 12157665459056928801",
     "Squaring the pairs on a tiny budget is refused: "
       + "the operation needs more runs than the budget's max_runs of 5",
   ]

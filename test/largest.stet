@@ -1,5 +1,6 @@
 // Runs each operation on the widest numbers that the default budget allows, and on the deepest that
 // any budget does.
+import big { Nat }
 import giant { Budget, Division, Giant, Run, TooLarge }
 
 // The greatest prime that an Int holds.
@@ -9,6 +10,7 @@ fn main() {
   try_widest()
   try_deepest()
   try_many_giant_runs()
+  try_highest_powers()
 }
 
 fn try_widest() {
@@ -52,6 +54,8 @@ fn try_deepest() {
   verify(tall.mul(tall, budget).shr(next_tallest, budget) == tall, "it multiplies and shifts")
   verify(tall.shr(tall, budget).is_zero(), "it can be shifted out")
   verify(less.mul(tall, budget).div_rem(less, budget).quotient == tall, "it divides")
+  verify(Giant.of(2).pow(next_tallest, budget) == tall, "it's a power of two")
+  verify(less.pow(Giant.of(3), budget) == less.mul(less.mul(less, budget), budget), "it has a cube")
   verify(tall.rem(prime) == Giant.tower(500).rem(prime), "tall towers have the same remainder")
   verify(is_refused(() => tall.add(next_tallest, budget)), "a sum with too many runs is refused")
   verify(is_refused(() => Giant.power_of_two(tall, budget)), "one more level is refused")
@@ -67,6 +71,16 @@ fn try_many_giant_runs() {
 
   remainder = b.decrement()
   verify(a.mul(b).add(remainder).div_rem(b) == Division { quotient: a, remainder }, "it divides")
+}
+
+fn try_highest_powers() {
+  three = Giant.of(3)
+  wide = three.pow(Giant.of(125_000))
+  verify(wide.stored_runs() > 98_000, "it nearly fills the budget")
+  verify(wide == Giant.from_nat(Nat.from_u64(3).pow(125_000)), "it's the ordinary power")
+  verify(Giant.of(8).pow(wide) == Giant.power_of_two(wide.mul(three)), "it can be an exponent")
+  verify(is_refused(() => three.pow(Giant.of(200_000))), "the highest that's tried is refused")
+  verify(is_refused(() => wide.pow(Giant.of(Int.max_value()))), "a hopeless power is refused")
 }
 
 fn is_refused(operation: fn() -> Giant fails TooLarge) -> Bool {
