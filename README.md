@@ -21,6 +21,9 @@ fn main() {
   Console.print("{division.quotient}")  // 2^(2^65536) + 3
   Console.print("{division.remainder}")  // 9
   Console.print("{less.rem(10_000_000_000)}")  // 7437428733
+
+  Console.print("{Giant.of(3).pow(Giant.of(5))}")  // 243
+  Console.print("{Giant.of(8).pow(tower)}")  // 2^(3*2^(2^65536))
 }
 ```
 
@@ -31,6 +34,7 @@ demo/main.stet has more. Build it with `stet build demo/main.stet -o tmp/demo`, 
 | Make a number | `Giant.of(int)`, `Giant.from_nat(nat)`, `Giant.from_runs(runs)`, `Giant.power_of_two(n)`, `Giant.tower(height)` |
 | Count | `a.increment()`, `a.decrement()` |
 | Do arithmetic | `a.add(b)`, `a.sub(b)`, `a.mul(b)`, `a.shl(n)`, `a.shr(n)`, where `n` is a Giant too |
+| Raise to a power | `a.pow(n)`, where `n` is a Giant too |
 | Divide | `a.div_rem(b)`, which gives a `Division` with the `quotient`, rounded down, and the `remainder` |
 | Find a remainder alone | `a.rem(int)`, which gives an Int |
 | Compare | `a == b`, or `a.compare(b)`, which gives -1, 0 or 1 |
@@ -44,6 +48,19 @@ small even to compare the two numbers, `sub` fails with `TooLarge`. A Giant can'
 its text can, since each number has its own.
 
 `div_rem` and `rem` fail with `DivisionByZero` if the divisor is 0, whatever the number and the budget.
+
+## Which powers are refused
+
+Any number to the power 0 is 1, even 0. A base of 0, 1 or a power of two works with a giant exponent.
+With any other base, `pow` fails at once with `TooLarge` for an exponent above 200,000, and names
+`max_runs`.
+
+There's one exception, since no call is refused on a budget that has a run for each bit of its numbers,
+unless `max_depth` is 0. 3^200,001 has 316,995 bits, so you get it if `max_runs` is at least that. On a
+huge budget, `pow` will try a power that no memory holds.
+
+It tells the two apart by an estimate. If a power is over 2^`max_runs` by less than one part in 2^60,
+it may be worked out before it's refused. That can't happen on the default budget.
 
 ## Which quotients can't be stored
 
@@ -98,6 +115,9 @@ quadratic time, which is minutes or more for tens of thousands of runs:
   unlike: 3 s for 8,000 runs of lengths 1, 4, 16 and so on. `compare` subtracts only if a bit length
   is refused.
 
+`pow` squares repeatedly, and takes as long as those products do: 12 ms for 3^60,000, but 8 s for
+(T(6) + 1)^500, which has 500 giant runs. Refusing (T(6) + 1)^200,000 takes about as long.
+
 `rem` takes up to a few µs for each run that `stored_runs` counts. A length that's used many times
 counts each time, so a huge budget can make a number that's small in memory but takes years.
 
@@ -118,6 +138,9 @@ claims of Stet's own `big` and standard library as given.
   than the divisor. `rem` gives that same remainder.
 - `rem` gives the exact remainder for every number and every divisor but 0.
 - Both fail with `DivisionByZero` just when the divisor is 0.
+- A power is exactly the product of that many copies of the base.
+- If the exponent is above 200,000, and the base isn't 0, 1 or a power of two, `pow` answers just when
+  the power has at most `max_runs` bits and `max_depth` isn't 0.
 - What's printed is a well-formed expression whose value is exactly the number, so no two numbers
   print alike. src/notation.stet defines how the text is read.
 - `to_int` and `to_nat` give none only for a number that doesn't fit.
@@ -133,6 +156,9 @@ at most `max_runs` + 63 bits, which is 100,063 by default, or at most 63 if `max
 | `add`, `from_runs` | the answer is ordinary |
 | `sub` | both numbers are ordinary |
 | `mul` | twice the answer is ordinary, or the answer fits in an Int |
+| `a.pow(n)` | the answer fits in an Int, or it has at most `max_runs` bits and `max_depth` isn't 0 |
+| `a.pow(n)`, where `a` is 2 or `n` is 1 | the answer fits the budget |
+| `a.pow(n)`, where `a` is 2^k | the answer fits the budget, and `k.mul(n)` answers on it |
 | `a.div_rem(b)` | both numbers are ordinary, or `a` fits the budget and `a.compare(b)` gives -1 on it |
 | `a.shl(n)` | the answer is ordinary, or `a` is odd and the answer fits the budget |
 | `a.shr(n)` | `a` is ordinary, `n` is deeper than `a`, or `a.compare(n)` or `a.bit_length().compare(n)` gives -1 or 0 on that budget |
@@ -149,6 +175,8 @@ at most `max_runs` + 63 bits, which is 100,063 by default, or at most 63 if `max
 - That `rem` is quick. It finds how often the powers of two repeat by factoring, and checks that on
   every call. If the factoring were wrong, it would fall back on a search that's proved right, but is
   far too slow for a large divisor.
+- That `pow` refuses a hopeless exponent at once. Tests try powers with trillions of bits, on budgets
+  that are one run short.
 - Which limit a `TooLarge` names.
 - That `compare` and `bit_length` are quick on numbers with many long runs.
 - Which form a number prints in, and that it's short. Tests try both sides of each edge between digits,
