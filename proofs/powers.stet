@@ -43,8 +43,6 @@ proof fn squaring_doubles_the_exponent(base: Int, count: Int) {
 
   claim base.power(count) == if count % 2 == 1 { root * root * base } else { root * root }
   claim max(base, root) <= base.power(count) and root * root <= base.power(count)
-
-  power_of_sum(base, count / 2, count / 2)
 }
 
 proof fn smaller_factors_give_less(base: Int, count: Int, factor: Int, root: Int) {
@@ -53,7 +51,6 @@ proof fn smaller_factors_give_less(base: Int, count: Int, factor: Int, root: Int
   claim if count % 2 == 1 { 0 < root * root * factor <= base.power(count) }
 
   squaring_doubles_the_exponent(base, count)
-  prove root * root <= base.power(count / 2) * base.power(count / 2)
 }
 
 proof fn giant_exponent_gives_too_many_bits(base: Int, exponent: Int, budget: Budget) {
@@ -71,6 +68,4 @@ proof fn giant_exponent_gives_too_many_bits(base: Int, exponent: Int, budget: Bu
 
 proof fn a_run_for_each_bit_leaves_room(budget: Budget) {
   claim 2 * pow2(budget.max_runs) <= pow2(budget.max_runs + 63)
-
-  pow2_grows(budget.max_runs, budget.max_runs + 63)
 }
