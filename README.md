@@ -124,20 +124,20 @@ counts each time, so a huge budget can make a number that's small in memory but 
 ## What's proved
 
 These hold for numbers of every size, including those that no test could write out. They take the
-claims of Stet's own `big` and standard library as given.
+claims of Stet's own `big` and standard library as given. None of them limits time, memory or stack, so
+a call that's proved to answer may still take too long, or run out of room.
 
-- Each call above that makes, counts, does arithmetic on, compares, looks at or converts a number
-  gives the exact mathematical answer, whenever it gives one.
+- Whenever a call gives an answer, it's the exact mathematical one.
 - A number has only one representation, and `==` is true just when two numbers are the same.
-- Adding one changes a number. Subtracting one from the result brings it back, and isn't refused if
-  the first number fits the budget.
+- `increment` changes a number, and `decrement` brings it back. The way back isn't refused if the number
+  that you began with fits the budget.
 - No call that takes a budget returns a number that's over it.
-- A subtraction that would go below zero fails. It fails with `BelowZero` unless `compare` is refused
-  for the same numbers and budget, and no other subtraction does.
+- A subtraction that would go below zero fails, and no other fails with `BelowZero`. It gives that
+  reason whenever the budget is enough to `compare` the two numbers.
 - The quotient times the divisor, plus the remainder, is exactly the number, and the remainder is less
   than the divisor. `rem` gives that same remainder.
-- `rem` gives the exact remainder for every number and every divisor but 0.
-- Both fail with `DivisionByZero` just when the divisor is 0.
+- `rem` gives the exact remainder for every number, and every divisor from 1 to 2^63 - 1.
+- `div_rem` and `rem` fail with `DivisionByZero` just when the divisor is 0.
 - A power is exactly the product of that many copies of the base.
 - If the exponent is above 200,000, and the base isn't 0, 1 or a power of two, `pow` answers just when
   the power has at most `max_runs` bits and `max_depth` isn't 0.
@@ -145,7 +145,13 @@ claims of Stet's own `big` and standard library as given.
   print alike. src/notation.stet defines how the text is read.
 - `to_int` and `to_nat` give none only for a number that doesn't fit.
 - Every call ends, and no index, overflow or other check in this package's code can fail. That leaves
-  out running out of stack or memory, and checks inside `big` and the standard library.
+  out checks inside `big` and the standard library, and the checks on your arguments below.
+
+These are checked at run time, and a call that breaks one panics:
+
+- An Int that's given to `of`, `tower` or `rem` isn't negative.
+- A run's bit is 0 or 1.
+- `max_runs` and `max_bits` are from 0 to 2^56, and `max_depth` is from 0 to 10,000.
 
 A call is proved not to fail with `TooLarge` in the cases below. A number is *ordinary* here if it has
 at most `max_runs` + 63 bits, which is 100,063 by default, or at most 63 if `max_depth` is 0.
@@ -183,6 +189,3 @@ at most `max_runs` + 63 bits, which is 100,063 by default, or at most 63 if `max
   a flat sum and a factored one.
 - That the stack is enough. A script runs the widest and deepest numbers. Every recursive call checks
   the stack at run time, and the 6 unproved guards that `stet add` reports are among those checks.
-
-It's checked at run time that an Int given to `of`, `tower` or `rem` isn't negative, that a run's bit is
-0 or 1, and that limits are in range. A caller that breaks one of those panics.
