@@ -1,11 +1,5 @@
 # Notes
 
-## Open questions
-- Should an exponent above 200,000 be refused even on a budget with a run for each bit of the power?
-  The ticket on powers makes no exception, but rule 7 forbids that refusal, so here rule 7 wins.
-  3^200,001 has 316,995 bits, and I get it if `max_runs` is at least that. The price is that on a huge
-  budget, a power such as 3^(10^12) is tried, and runs out of time or memory.
-
 ## What must always hold
 1. Every answer is exact. It's what ordinary integers would give, if they could hold it.
 2. A number has just one representation, however I arrived at it.
@@ -46,6 +40,8 @@
 - With any other base above 1, an exponent above 200,000 is refused as too large, unless rule 7 promises
   an answer. The refusal comes at once, unless the power is too close to 2^`max_runs` for an estimate to
   tell which is greater.
+- A budget with a run for each bit of a power outranks that limit on the exponent, even if the power
+  then runs out of time or memory.
 - A number or a length below 2^63 is stored as one machine word, which is where the nesting ends.
 - A number prints as digits if it's below 2^63, or has no run of 32 bits or more.
 - Any other prints as a sum of multiples of powers of two, highest first, as in `3*2^200 - 2^100 + 5`.
