@@ -1,5 +1,5 @@
 import giant { Budget, Giant, Word }
-import ./samples { Length, Shape, build, giant_of, nat, nat_of }
+import ./samples { Length, Shape, build, comb, giant_of, nat, nat_of }
 
 test "products agree with ordinary integers" (a: List<Length>, b: List<Length>) {
   product = Giant.from_nat(nat_of(a).mul(nat_of(b)))
@@ -56,4 +56,37 @@ test "a factor may end in a tower of zeros" {
   (a, b) = (tower.increment(), tower.decrement().shl(tower))
   product = tower.mul(tower).decrement().shl(tower)
   expect a.mul(b) == product and b.mul(a) == product
+}
+
+fn power_of_three(exponent: Int) -> Giant {
+  Giant.from_nat(nat(3).pow(exponent), Budget { max_runs: 1_000_000 })
+}
+
+fn expect_bits_and_remainder(product: Giant, bits: Int, remainder: Int) {
+  expect product.bit_length() == Giant.of(bits) and product.rem(1_000_000_007) == remainder
+}
+
+test "many short runs times many long ones is within a test's limits" {
+  budget = Budget { max_runs: 1_000_000 }
+  (a, b) = (power_of_three(100_000), comb(4000, Giant.of(40)))
+  expect_bits_and_remainder(a.mul(b, budget), 318_457, 784_284_909)
+  expect_bits_and_remainder(b.mul(a, budget), 318_457, 784_284_909)
+  expect a.mul(b) fails :runs(100_000)
+  expect b.mul(a) fails :runs(100_000)
+
+  wider = power_of_three(300_000).mul(comb(10_000, Giant.of(40)), budget)
+  expect_bits_and_remainder(wider, 875_449, 392_794_876)
+}
+
+test "so is such a product that has few runs" {
+  power = power_of_three(20_000)
+  product = power.mul(Giant.of((1 << 40) - 1)).mul(comb(40_000, Giant.of(40)))
+  expect product == power.mul(Giant.power_of_two(Giant.of(1_600_000)).decrement())
+  expect_bits_and_remainder(product, 1_631_700, 186_288_377)
+}
+
+test "so is a power whose squares have both kinds of run" {
+  base = Giant.power_of_two(Giant.of(1000)).increment()
+  power = base.pow(Giant.of(1000), Budget { max_runs: 1_000_000 })
+  expect_bits_and_remainder(power, 1_000_001, 443_994_095)
 }

@@ -46,6 +46,12 @@ pub fn alternating(lengths: [Giant]) -> Giant {
   }))
 }
 
+// Returns `count` ones that are `spacing` bits apart, the lowest at bit 0.
+pub fn comb(count: Size, spacing: Giant) -> Giant {
+  (one, zeros) = (Giant.of(1), spacing.decrement())
+  alternating(List.filled_by(2 * count - 1, at => if at % 2 == 0 { one } else { zeros }))
+}
+
 // A product has runs for each pair of its factors' runs. With hundreds in each, it takes minutes to
 // work out or to divide, or is over the default budget.
 pub type FactorShape = Shape where count_parts(it) <= 40
