@@ -1,4 +1,6 @@
+import big { Nat }
 import giant { Budget, Giant, Word }
+import random
 import ./samples { Length, Shape, build, comb, giant_of, nat, nat_of }
 
 test "products agree with ordinary integers" (a: List<Length>, b: List<Length>) {
@@ -89,4 +91,32 @@ test "so is a power whose squares have both kinds of run" {
   base = Giant.power_of_two(Giant.of(1000)).increment()
   power = base.pow(Giant.of(1000), Budget { max_runs: 1_000_000 })
   expect_bits_and_remainder(power, 1_000_001, 443_994_095)
+}
+
+// Returns an odd number of about `bits` bits, in up to four stretches. Each has its own scale for
+// its runs of ones and for its runs of zeros, and they're either all alike or uneven.
+fn draw_layout(edit rng: random.Rng, bits: Int) -> Nat {
+  scales = [1, 3, 31, 32, 40, 300, 5000]
+  stretches = 1 + rng.below(4)
+  var digits = ""
+  for stretch in 1..=stretches {
+    (ones, zeros) = (scales[rng.below(scales.size)], scales[rng.below(scales.size)])
+    spread = rng.below(2)
+    while digits.size < bits * stretch / stretches {
+      digits.add("1".repeat(ones + spread * rng.below(ones + 1)))
+      digits.add("0".repeat(zeros + spread * rng.below(zeros + 1)))
+    }
+  }
+
+  Nat.parse_radix(digits + "1", 2, digits.size + 1) else panic("those are binary digits")
+}
+
+test "a wide product is given or refused within a test's limits, however the runs lie" {
+  var rng = random.new(each(0..24))
+  (a, b) = (draw_layout(edit rng, 150_000), draw_layout(edit rng, 150_000))
+  roomy = Budget { max_runs: 1_000_000 }
+  (x, y) = (Giant.from_nat(a, roomy), Giant.from_nat(b, roomy))
+  product = Giant.from_nat(a.mul(b), roomy)
+  expect x.mul(y, roomy) == product
+  expect y.mul(x, Budget { max_runs: product.stored_runs() - 1 }) fails :runs(_)
 }
