@@ -16,6 +16,7 @@
    than the divisor. The remainder alone is that same remainder.
 10. I always get the remainder alone for a divisor from 1 to 2^63 - 1, however giant my number is.
 11. Any power that I get is exactly the product of that many copies of the base.
+12. I never wait more than seconds for a product of up to two million bits.
 
 ## Other rules
 - Each call that works out a Giant or compares two has a budget, with a default. It limits how many runs

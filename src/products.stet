@@ -1,8 +1,12 @@
 // Multiplication, by Horner's rule over each factor's terms. A long run takes one step however long
 // it is. Short runs go together, by ordinary multiplication, since a step for each pair of them
-// would take minutes on a number such as (2^2^100 + 1)^256.
+// would take minutes on a number such as (2^2^100 + 1)^256. Where the terms would take longer
+// than the bits, the factors are written out and multiplied as ordinary integers.
 
 part of giant
+
+// A wider factor isn't written out, since that could make a quick refusal slow.
+const max_written_bits = 1 << 23
 
 // Returns the product.
 pub fn Giant.mul(self, other: Giant, budget: Budget = Budget {}) -> Giant fails TooLarge {
@@ -55,6 +59,11 @@ fn Factor.times(self, other: Factor, budget: Budget) -> Giant fails TooLarge {
 
   claim if budget.covers(2 * @number.value() * other.number.value()) { succeeds }
 
+  max_bits = @bits_worth_writing_out(other)
+  if @number.to_nat(max_bits) is some(a) and other.number.to_nat(max_bits) is some(b) {
+    return Giant.from_nat(a.mul(b), budget)
+  }
+
   var product = Giant.of(0)
   spec var high = 0
   for at, term in reverse other.terms {
@@ -68,6 +77,17 @@ fn Factor.times(self, other: Factor, budget: Budget) -> Giant fails TooLarge {
 
   product
 }
+
+// Returns how many bits each factor can have, and still be quicker to write out than to multiply by
+// its terms. Each pair of terms takes a step, and one for each bit of their coefficients. Then each
+// of the other factor's terms may visit all the runs that those steps made.
+fn Factor.bits_worth_writing_out(self, other: Factor) -> Size {
+  (own_terms, other_terms) = (F64(@terms.size), F64(other.terms.size))
+  steps = other_terms * (other_terms * @steps_to_visit() + own_terms * other.steps_to_visit())
+  (steps / 4.0).to_int_clamped(0, max_written_bits)
+}
+
+fn Factor.steps_to_visit(self) -> F64 { @terms.sum(term => F64(term.short_bits + 1)) }
 
 fn Factor.times_nat(self, nat: Nat, budget: Budget) -> Giant fails TooLarge {
   claim if succeeds {
