@@ -1,6 +1,6 @@
 import big { Nat }
 import giant { Budget, Division, DivisionByZero, Giant }
-import ./samples { FactorShape, Length, Shape, build, giant_of, nat, nat_of }
+import ./samples { FactorShape, Length, Shape, build, comb, giant_of, nat, nat_of }
 
 fn division_of(quotient: Giant, remainder: Int) -> Division {
   Division { quotient, remainder: Giant.of(remainder) }
@@ -172,6 +172,23 @@ test "a divisor of zero has a failure of its own, on any budget" {
   number = each(Giant.of(0), Giant.of(5), Giant.tower(6))
   budget = each(Budget {}, Budget { max_runs: 0 }, Budget { max_depth: 0 })
   expect number.div_rem(Giant.of(0), budget) fails DivisionByZero {}
+}
+
+test "a number with many long runs is divided by a power of two within a test's limits" {
+  (zero, spacing) = (Giant.of(0), Giant.of(1_000_000))
+  (number, half) = (comb(20_000, spacing), comb(10_000, spacing))
+  expect number.div_rem(Giant.power_of_two(Giant.of(10_000_000_000)))
+    == Division { quotient: half, remainder: half }
+  expect number.div_rem(Giant.of(1)) == Division { quotient: number, remainder: zero }
+  expect number.div_rem(Giant.power_of_two(Giant.of(20_000_000_000)))
+    == Division { quotient: zero, remainder: number }
+}
+
+test "so is one with many giant runs" {
+  spacing = Giant.tower(5).increment()
+  (number, half) = (comb(20_000, spacing), comb(10_000, spacing))
+  expect number.div_rem(Giant.power_of_two(Giant.tower(5).mul(Giant.of(10_000))))
+    == Division { quotient: half.shl(Giant.of(10_000)), remainder: half }
 }
 
 expect Giant.of(100).div_rem(Giant.of(7)) == division_of(Giant.of(14), 2)
