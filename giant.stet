@@ -118,3 +118,31 @@ pub proof fn remainders_agree(number: Giant, divisor: Word, budget: Budget) {
     )
   }
 }
+
+// Dividing by a power of two gives the quotient that shifting right does, and the bits that are
+// shifted out as its remainder.
+pub proof fn dividing_by_a_power_of_two_shifts(
+  number: Giant,
+  divisor: Giant,
+  count: Giant,
+  budget: Budget,
+) {
+  require divisor.value() == pow2(count.value())
+  claim if number.div_rem(divisor, budget) returns division {
+    division.remainder.value() == number.value() % pow2(count.value())
+  }
+
+  claim if number.div_rem(divisor, budget) returns division
+      and number.shr(count, budget) returns shifted {
+    division.quotient == shifted
+  }
+
+  if number.div_rem(divisor, budget) returns division {
+    big.division_is_unique(
+      number.value(),
+      divisor.value(),
+      division.quotient.value(),
+      division.remainder.value(),
+    )
+  }
+}

@@ -1,6 +1,7 @@
 import big { Nat }
 import giant { Budget, Division, DivisionByZero, Giant }
-import ./samples { FactorShape, Length, Shape, build, comb, giant_of, nat, nat_of }
+import random
+import ./samples { FactorShape, Length, Shape, alternating, build, comb, giant_of, nat, nat_of }
 
 fn division_of(quotient: Giant, remainder: Int) -> Division {
   Division { quotient, remainder: Giant.of(remainder) }
@@ -189,6 +190,39 @@ test "so is one with many giant runs" {
   (number, half) = (comb(20_000, spacing), comb(10_000, spacing))
   expect number.div_rem(Giant.power_of_two(Giant.tower(5).mul(Giant.of(10_000))))
     == Division { quotient: half.shl(Giant.of(10_000)), remainder: half }
+}
+
+fn shift_and_subtract(number: Giant, count: Giant) -> Division {
+  quotient = number.shr(count)
+  Division { quotient, remainder: number.sub(quotient.shl(count)) }
+}
+
+test "dividing by a power of two is shifting and subtracting" (
+  high: Shape,
+  low: Shape,
+  bits: Shape,
+) {
+  count = build(bits)
+  number = build(high).shl(count).add(build(low))
+  expect number.div_rem(Giant.power_of_two(count)) == shift_and_subtract(number, count)
+}
+
+test "it's given or refused within a test's limits, wherever it cuts however many runs" {
+  var rng = random.new(each(0..12))
+  scales = [Giant.of(1), Giant.of(1_000_000), Giant.tower(5), Giant.tower(6)]
+  (one, other) = (scales[1 + rng.below(3)], scales[rng.below(4)])
+  lengths = List.filled_by(8000, _ => {
+    (if rng.below(2) == 0 { one } else { other }).mul(Giant.of(1 + rng.below(3)))
+  })
+
+  number = alternating(lengths)
+  count = alternating(lengths[..2000 + rng.below(4000)]).bit_length().add(Giant.of(rng.below(3)))
+  (divisor, division) = (Giant.power_of_two(count), shift_and_subtract(number, count))
+  expect number.div_rem(divisor) == division
+
+  needed = max(division.quotient.stored_runs(), division.remainder.stored_runs())
+  expect number.div_rem(divisor, Budget { max_runs: needed }) == division
+  expect number.div_rem(divisor, Budget { max_runs: needed - 1 }) fails :runs(_)
 }
 
 expect Giant.of(100).div_rem(Giant.of(7)) == division_of(Giant.of(14), 2)
