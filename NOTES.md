@@ -17,6 +17,8 @@
 10. I always get the remainder alone for a divisor from 1 to 2^63 - 1, however giant my number is.
 11. Any power that I get is exactly the product of that many copies of the base.
 12. I never wait more than seconds for a product of up to two million bits.
+13. Dividing by a power of two gives the quotient that shifting right does, with the bits shifted out
+    as its remainder.
 
 ## Other rules
 - Each call that works out a Giant or compares two has a budget, with a default. It limits how many runs
@@ -32,6 +34,7 @@
   of two numbers such as a tower plus, minus or times a small number, up to height 100 at least.
 - A number that fits the budget and is less than the divisor gives 0 and itself, whenever that budget
   is enough to compare the two.
+- Dividing by a power of two takes about as long as shifting and subtracting would.
 - The remainder alone may take time for every run that a number counts, even where one length is used
   many times.
 - Any number to the power 0 is 1, and that includes 0. 0 to any other power is 0, and 1 to any power is

@@ -43,6 +43,15 @@ pub fn Giant.div_rem(self, divisor: Giant, budget: Budget = Budget {}) -> Divisi
     return Division { quotient: Giant.of(0), remainder: budget.admit(self) }
   }
 
+  // A cut works from the bottom up, so it can be refused a length that long division doesn't need.
+  Split { high: odd_part, length: zeros, .. } = divisor.split_low_zeros()
+  if odd_part.to_int() == 1 and @cut(zeros, budget) is some(cut) {
+    return Division {
+      quotient: cut.high.number(budget),
+      remainder: Giant.from_runs(cut.low, budget),
+    }
+  }
+
   long_division(self, Divisor { number: divisor, width: divisor.bit_length(budget) }, budget)
 }
 
