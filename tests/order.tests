@@ -1,5 +1,5 @@
 import big { Nat }
-import giant { Budget, Giant }
+import giant { BelowZero, Budget, Giant }
 import ./samples { Length, Shape, alternating, build, giant_of, nat, nat_of }
 
 test "order and bit length agree with ordinary integers" (a: List<Length>, b: List<Length>) {
@@ -55,6 +55,24 @@ test "many long runs are measured quickly, whatever their order" {
   bits = Nat.parse_radix("{digit}".repeat(count), 8, count) else panic("those are octal digits")
   expect alternating(lengths).bit_length() == Giant.from_nat(bits)
   expect alternating(lengths).compare(Giant.power_of_two(Giant.from_nat(bits))) == -1
+}
+
+fn sum_of_towers(heights: [Int], budget: Budget = Budget {}) -> Giant {
+  var total = Giant.of(0)
+  for height in heights { total = total.add(Giant.tower(height, budget), budget) }
+  total
+}
+
+test "two sums that share their tallest tower are ordered within a test's limits" {
+  (a, b) = (sum_of_towers([440, 439]), sum_of_towers([440, 438]))
+  expect a.compare(b) == 1 and b.compare(a) == -1
+  expect b.sub(a) fails BelowZero {}
+}
+
+test "so are two that need a larger budget" {
+  budget = Budget { max_runs: 2_000_000, max_depth: 1000 }
+  (a, b) = (sum_of_towers([1000, 999], budget), sum_of_towers([1000, 998], budget))
+  expect a.compare(b, budget) == 1
 }
 
 expect Giant.tower(9).bit_length() == Giant.tower(8).increment()
