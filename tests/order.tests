@@ -1,5 +1,6 @@
 import big { Nat }
 import giant { BelowZero, Budget, Giant }
+import random
 import ./samples { Length, Shape, alternating, build, giant_of, nat, nat_of }
 
 test "order and bit length agree with ordinary integers" (a: List<Length>, b: List<Length>) {
@@ -73,6 +74,41 @@ test "so are two that need a larger budget" {
   budget = Budget { max_runs: 2_000_000, max_depth: 1000 }
   (a, b) = (sum_of_towers([1000, 999], budget), sum_of_towers([1000, 998], budget))
   expect a.compare(b, budget) == 1
+}
+
+// How many times a number has each of the four towers below its tallest, highest first. Each tower
+// outweighs all the lower ones, so the numbers are in the same order as these lists.
+type Multiples = List<Multiple> where it.size == 4
+type Multiple = Int where -1 <= it <= 2
+
+fn expect_order_of_multiples(tallest: Int, a: Multiples, b: Multiples) {
+  budget = Budget { max_runs: 1_000_000 }
+  (x, y) = (with_multiples(tallest, a, budget), with_multiples(tallest, b, budget))
+  expect x.compare(y, budget) == Int(a > b) - Int(a < b)
+  if a < b { expect x.sub(y, budget) fails BelowZero {} }
+}
+
+fn with_multiples(tallest: Int, multiples: Multiples, budget: Budget) -> Giant {
+  var total = Giant.tower(tallest)
+  for at, multiple in multiples {
+    term = Giant.tower(tallest - 1 - at).mul(Giant.of(multiple.abs()))
+    total = if multiple < 0 { total.sub(term, budget) } else { total.add(term, budget) }
+  }
+
+  total
+}
+
+test "the highest tower that differs decides the order" (a: Multiples, b: Multiples) {
+  for tallest in [8, 20] { expect_order_of_multiples(tallest, a, b) }
+}
+
+test "it's found within a test's limits, however tall the towers are" {
+  var rng = random.new(each(0..6))
+  a = List<Multiple>.filled_by(4, _ => rng.below(4) - 1)
+  var b = a
+  at = rng.below(4)
+  b[at] = (a[at] + 2 + rng.below(3)) % 4 - 1
+  expect_order_of_multiples(400, a, b)
 }
 
 expect Giant.tower(9).bit_length() == Giant.tower(8).increment()
