@@ -39,6 +39,12 @@ pub fn Giant.sub(self, other: Giant, budget: Budget = Budget {}) -> Giant
   // The budget isn't blamed for a result below zero, if it's enough to tell which is greater.
   claim if @value() < other.value() and @compare(other, budget) succeeds { fails BelowZero }
 
+  if may_be_slow_to_subtract(self, other)
+      and self != other
+      and is_known_at_most(self, other, budget) {
+    fail BelowZero {}
+  }
+
   gap = difference(self, other, budget) catch refusal {
     if @compare(other, budget) < 0 { fail BelowZero {} }
     fail refusal
@@ -46,6 +52,13 @@ pub fn Giant.sub(self, other: Giant, budget: Budget = Budget {}) -> Giant
 
   if gap.is_negative { fail BelowZero {} }
   gap.magnitude
+}
+
+// A difference can take a step for each run at each level of nesting, and only then shows its sign.
+// If that's many steps, comparing first costs little beside them.
+fn may_be_slow_to_subtract(a: Giant, b: Giant) -> Bool {
+  levels = min(a.depth(), b.depth()) - 1
+  levels > 0 and min(a.stored_runs(), b.stored_runs()) > 1_000_000 / levels
 }
 
 type Difference { is_negative: Bool, magnitude: Giant }
