@@ -34,5 +34,27 @@ test "a shift whose answer is too large is refused, and isn't taken for zero" {
   expect Giant.tower(480).shr(Giant.tower(478)) fails :runs(100_000)
 }
 
+const deepest = Budget { max_depth: 10_000 }
+
+// Starts with `seed`, and replaces it by multiple × 2^x + offset, `times` times.
+fn nested(take seed: Giant, multiple: Int, offset: Int, times: Int) -> Giant {
+  var number = seed
+  for _ in 0..times {
+    power = Giant.of(multiple).shl(number, deepest)
+    number = if offset < 0 {
+      power.sub(Giant.of(-offset), deepest)
+    } else {
+      power.add(Giant.of(offset), deepest)
+    }
+  }
+
+  number
+}
+
+test "a very deep number is shifted away within a test's limits" {
+  (a, b) = (nested(Giant.of(65_536), 3, -1, 9990), nested(Giant.of(100), 1, -1, 9990))
+  expect a.shr(b, deepest).is_zero()
+}
+
 expect Giant.of(0).shl(Giant.tower(9), Budget { max_runs: 0 }).is_zero()
 expect Giant.of(3).shl(Giant.tower(9), Budget { max_depth: 5 }) fails :depth(5)
