@@ -1,4 +1,5 @@
-import giant { Budget, Giant }
+import giant { Bit, Budget, Giant, Run }
+import random
 import ./samples { Length, Shape, build, count_of, giant_of, nat_of }
 
 test "shifts agree with ordinary integers" (lengths: List<Length>, distance: Length) {
@@ -54,6 +55,57 @@ fn nested(take seed: Giant, multiple: Int, offset: Int, times: Int) -> Giant {
 test "a very deep number is shifted away within a test's limits" {
   (a, b) = (nested(Giant.of(65_536), 3, -1, 9990), nested(Giant.of(100), 1, -1, 9990))
   expect a.shr(b, deepest).is_zero()
+}
+
+// A number becomes the length of a run of `bit`, between runs of one bit each. There are `below` of
+// those under it, and `above` pairs over it, with one more if the top would be a zero.
+type Nesting { bit: Bit, above: Few, below: Few }
+type Few = Int where 0 <= it <= 2
+
+fn Nesting.repeat(self, take seed: Giant, times: Int) -> Giant {
+  var number = seed
+  for _ in 0..times {
+    size = @below + 1 + 2 * @above + 1 - @bit
+    runs = List.filled_by(size, at => Run {
+      bit: (size - at) % 2,
+      length: if at == @below { number } else { Giant.of(1) },
+    })
+
+    number = Giant.from_runs(runs, deepest)
+  }
+
+  number
+}
+
+test "a deep shift leaves nothing just when the count reaches the bit length" (
+  first: Nesting,
+  second: Nesting,
+  seeds: (Length, Length),
+) {
+  number = first.repeat(Giant.of(count_of(seeds.0)), 12)
+  for times in 10..=13 {
+    count = second.repeat(Giant.of(count_of(seeds.1)), times)
+    if number.shr(count).is_zero() {
+      expect count.sub(number.bit_length()) succeeds
+    } else {
+      expect number.bit_length().sub(count.increment()) succeeds
+    }
+  }
+}
+
+fn draw_nesting(edit rng: random.Rng) -> Nesting {
+  Nesting { bit: rng.below(2), above: rng.below(3), below: rng.below(3) }
+}
+
+test "very deep numbers are shifted away and ordered within a test's limits, however they nest" {
+  var rng = random.new(each(0..12))
+  seed = Giant.tower(3 + rng.below(4)).add(Giant.of(100))
+  greater_seed = seed.mul(Giant.of(1 + rng.below(3))).add(Giant.of(20))
+  (first, second) = (draw_nesting(edit rng), draw_nesting(edit rng))
+  (less, greater) = (first.repeat(seed, 9990), second.repeat(greater_seed, 9990))
+  expect less.compare(greater, deepest) == -1 and greater.compare(less, deepest) == 1
+  expect first.repeat(less, 1).shr(greater, deepest).is_zero()
+  expect greater.shr(less, deepest).is_zero()
 }
 
 expect Giant.of(0).shl(Giant.tower(9), Budget { max_runs: 0 }).is_zero()
