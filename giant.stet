@@ -20,6 +20,7 @@ part src/counting
 part src/sums
 part src/shifts
 part src/order
+part src/peaks
 part src/terms
 part src/products
 part src/powers
@@ -35,6 +36,7 @@ part proofs/budget
 part proofs/runs
 part proofs/sums
 part proofs/order
+part proofs/peaks
 part proofs/terms
 part proofs/powers
 part proofs/remainders

@@ -63,6 +63,8 @@ pub fn Giant.compare(self, other: Giant, budget: Budget = Budget {}) -> Int fail
   claim if budget.covers(max(@value(), other.value())) { succeeds }
   claim if (@depth() - other.depth()).abs() >= 2 { succeeds }
 
+  if order_by_peaks(self, other, 0, budget) is some(sign) { return sign }
+
   // Each way can be refused a number that the next doesn't need.
   compare_by_size(self, other, :simpler, budget) catch _ {
     compare_by_size(self, other, :lengths, budget) catch _ {

@@ -31,6 +31,8 @@ pub fn Giant.shr(self, count: Giant, budget: Budget = Budget {}) -> Giant fails 
     return Giant.of(0)
   }
 
+  if order_by_peaks(self, count, 1, budget) == -1 { return Giant.of(0) }
+
   proof exponent_is_below_its_power(count.value())
   var rest = self, to_drop = count
   while not rest.is_zero() {

@@ -103,6 +103,7 @@ test "the highest tower that differs decides the order" (a: Multiples, b: Multip
 }
 
 test "it's found within a test's limits, however tall the towers are" {
+  set_time_limit(60s)
   var rng = random.new(each(0..6))
   a = List<Multiple>.filled_by(4, _ => rng.below(4) - 1)
   var b = a

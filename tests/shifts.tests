@@ -108,5 +108,19 @@ test "very deep numbers are shifted away and ordered within a test's limits, how
   expect greater.shr(less, deepest).is_zero()
 }
 
+test "so are those that are alike for many levels" {
+  (alike, nesting) = (each(20, 5000, 9900), Nesting { bit: 1, above: 1, below: 0 })
+  seed = nesting.repeat(Giant.of(65_536), alike)
+  (less, greater) = each((seed.decrement(deepest), seed), (seed, seed.increment(deepest)))
+  (a, b) = (nesting.repeat(less, 9990 - alike), nesting.repeat(greater, 9990 - alike))
+  expect a.compare(b, deepest) == -1 and nesting.repeat(a, 1).shr(b, deepest).is_zero()
+}
+
+test "a count may have runs of several very deep lengths" {
+  number = Nesting { bit: 0, above: 1, below: 2 }.repeat(Giant.of(65_536), 9990)
+  bits = number.bit_length(deepest)
+  expect number.shr(bits.shl(bits, deepest), deepest).is_zero()
+}
+
 expect Giant.of(0).shl(Giant.tower(9), Budget { max_runs: 0 }).is_zero()
 expect Giant.of(3).shl(Giant.tower(9), Budget { max_depth: 5 }) fails :depth(5)
