@@ -1,7 +1,7 @@
 import big { Nat }
 import giant { BelowZero, Budget, Giant }
 import random
-import ./samples { Length, Shape, alternating, build, giant_of, nat, nat_of }
+import ./samples { Length, Shape, alternating, build, giant_of, nat, nat_of, sum_of_towers }
 
 test "order and bit length agree with ordinary integers" (a: List<Length>, b: List<Length>) {
   expect giant_of(a).compare(giant_of(b)) == nat_of(a).compare(nat_of(b))
@@ -56,12 +56,6 @@ test "many long runs are measured quickly, whatever their order" {
   bits = Nat.parse_radix("{digit}".repeat(count), 8, count) else panic("those are octal digits")
   expect alternating(lengths).bit_length() == Giant.from_nat(bits)
   expect alternating(lengths).compare(Giant.power_of_two(Giant.from_nat(bits))) == -1
-}
-
-fn sum_of_towers(heights: [Int], budget: Budget = Budget {}) -> Giant {
-  var total = Giant.of(0)
-  for height in heights { total = total.add(Giant.tower(height, budget), budget) }
-  total
 }
 
 test "two sums that share their tallest tower are ordered within a test's limits" {

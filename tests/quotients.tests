@@ -1,7 +1,9 @@
 import big { Nat }
 import giant { Budget, Division, DivisionByZero, Giant }
 import random
-import ./samples { FactorShape, Length, Shape, alternating, build, comb, giant_of, nat, nat_of }
+import ./samples {
+  FactorShape, Length, Shape, alternating, build, comb, giant_of, nat, nat_of, sum_of_towers,
+}
 
 fn division_of(quotient: Giant, remainder: Int) -> Division {
   Division { quotient, remainder: Giant.of(remainder) }
@@ -223,6 +225,12 @@ test "it's given or refused within a test's limits, wherever it cuts however man
   needed = max(division.quotient.stored_runs(), division.remainder.stored_runs())
   expect number.div_rem(divisor, Budget { max_runs: needed }) == division
   expect number.div_rem(divisor, Budget { max_runs: needed - 1 }) fails :runs(_)
+}
+
+test "a division by a sum of a few towers is refused within a test's limits" {
+  expect Giant.tower(8).div_rem(sum_of_towers([7, 6, 0])) fails :runs(100_000)
+  expect Giant.tower(8).div_rem(sum_of_towers([7, 6, 5, 0])) fails :runs(100_000)
+  expect Giant.tower(10).div_rem(sum_of_towers([9, 8, 7, 6, 5, 0])) fails :runs(100_000)
 }
 
 expect Giant.of(100).div_rem(Giant.of(7)) == division_of(Giant.of(14), 2)

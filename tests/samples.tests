@@ -1,6 +1,6 @@
 // Numbers for the tests to try.
 import big { Nat }
-import giant { Giant, Run }
+import giant { Budget, Giant, Run }
 
 // Run lengths that often line up with each other, or with the end of a word.
 pub type Length = short(Short) | near_a_word(Short) | long(u8)
@@ -50,6 +50,12 @@ pub fn alternating(lengths: [Giant]) -> Giant {
 pub fn comb(count: Size, spacing: Giant) -> Giant {
   (one, zeros) = (Giant.of(1), spacing.decrement())
   alternating(List.filled_by(2 * count - 1, at => if at % 2 == 0 { one } else { zeros }))
+}
+
+pub fn sum_of_towers(heights: [Int], budget: Budget = Budget {}) -> Giant {
+  var total = Giant.of(0)
+  for height in heights { total = total.add(Giant.tower(height, budget), budget) }
+  total
 }
 
 // A product has runs for each pair of its factors' runs. With hundreds in each, it takes minutes to
