@@ -233,6 +233,38 @@ test "a division by a sum of a few towers is refused within a test's limits" {
   expect Giant.tower(10).div_rem(sum_of_towers([9, 8, 7, 6, 5, 0])) fails :runs(100_000)
 }
 
+// Returns the tallest tower, plus or minus 1 and each of the `count` towers below it.
+fn draw_towers(edit rng: random.Rng, tallest: Int, count: Int) -> Giant {
+  var total = Giant.tower(tallest)
+  for at in 0..=count {
+    term = Giant.tower(if at == count { 0 } else { tallest - 1 - at })
+    total = if rng.below(3) == 0 { total.sub(term) } else { total.add(term) }
+  }
+
+  total
+}
+
+test "a taller tower is refused within a test's limits, whichever towers divide it" {
+  var rng = random.new(each(0..12))
+  tallest = 12 + rng.below(60)
+  divisor = draw_towers(edit rng, tallest, 2 + rng.below(6)).shl(Giant.of(rng.below(3)))
+  tower = Giant.tower(tallest + 1 + rng.below(2))
+  number = [tower, tower.decrement(), tower.add(divisor)][rng.below(3)]
+  expect number.div_rem(divisor) fails :runs(100_000)
+}
+
+// The quotient of the tallest tower's nth power has the powers of the others, up to the nth.
+test "a low power of the divisor's tallest tower is divided, on any budget with room to spare" {
+  var rng = random.new(each(0..6))
+  divisor = draw_towers(edit rng, 8, 1 + rng.below(3))
+  number = Giant.tower(8).pow(Giant.of(5 + rng.below(3)))
+  Division { quotient, remainder } = number.div_rem(divisor)
+  expect quotient.mul(divisor).add(remainder) == number and remainder.compare(divisor) == -1
+
+  budget = Budget { max_runs: quotient.stored_runs() + 2 * remainder.stored_runs() }
+  expect number.div_rem(divisor, budget) == Division { quotient, remainder }
+}
+
 expect Giant.of(100).div_rem(Giant.of(7)) == division_of(Giant.of(14), 2)
 expect Giant.of(0).div_rem(Giant.tower(6)) == division_of(Giant.of(0), 0)
 expect Giant.tower(500).div_rem(Giant.of(1)) == division_of(Giant.tower(500), 0)
