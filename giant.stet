@@ -29,6 +29,7 @@ part src/periods
 part src/remainders
 part src/digits
 part src/quotients
+part src/refusals
 part src/notation
 part src/printing
 part proofs/form

@@ -1,4 +1,4 @@
-// Tests of the private code that `rem` needs in order to be quick.
+// Tests of the private code that `rem` and `div_rem` need in order to be quick.
 
 import random
 
@@ -62,4 +62,26 @@ test search_for_period {
   7   => 3
   64  => 1
   100 => 20
+}
+
+test "a quotient is only said to repeat too often if it's over the budget" {
+  (bit, max_runs) = (each(0, 1), each(0, 20))
+  budget = Budget { max_runs }
+  var refused = 0
+  for number in 1..=40 {
+    divisor = Divisor { number: Giant.of(number), width: Giant.of(number).bit_length() }
+    for remainder in 0..number {
+      for length in [65, 130, 200, 270, 340, 400, 510] {
+        next = Run { bit, length: Giant.of(length) }
+        if repeats_too_often(Giant.of(remainder), next, divisor, budget) {
+          above = Nat.from_u64(u64(remainder + bit)).shl(length).to_integer().sub_int(bit).magnitude
+          plain = above.div_rem(Nat.from_u64(u64(number))) else panic("the divisor isn't 0")
+          expect Giant.from_nat(plain.quotient).stored_runs() > max_runs
+          refused += 1
+        }
+      }
+    }
+  }
+
+  expect refused > 500
 }

@@ -88,11 +88,16 @@ fn long_division(number: Giant, divisor: Divisor, budget: Budget) -> Division fa
   while not runs.is_empty() {
     invariant division.is_exact(high, divisor.number.value()) and division.fits(budget)
     invariant with_runs(high, runs) == number.value()
-    invariant if budget.covers(number.value()) { width(runs) <= Int.max_value() }
+    invariant if budget.covers(number.value()) { width(runs) <= budget.max_runs + 63 }
     decreases (width(runs), runs.size)
 
     digit_bits = digit_width(divisor.number, division.remainder)
-    ahead = long_run_ahead(division.remainder, runs[runs.size - 1], digit_bits, divisor, budget)
+    next = runs[runs.size - 1]
+    ahead = long_run_ahead(division.remainder, next, digit_bits, divisor, budget)
+    if ahead is none and repeats_too_often(division.remainder, next, divisor, budget) {
+      fail :runs(budget.max_runs)
+    }
+
     spec before = runs
     piece = take_top_bits(edit runs, ahead?.length else Giant.of(digit_bits), budget)
     proof {
