@@ -253,6 +253,14 @@ test "a taller tower is refused within a test's limits, whichever towers divide 
   expect number.div_rem(divisor) fails :runs(100_000)
 }
 
+test "so is a high power of the divisor's tallest tower" {
+  var rng = random.new(each(0..6))
+  tallest = 10 + rng.below(4)
+  divisor = draw_towers(edit rng, tallest, 2 + rng.below(3))
+  power = Giant.tower(tallest).pow(Giant.of(100 + rng.below(50_000)))
+  expect [power, power.decrement()][rng.below(2)].div_rem(divisor) fails :runs(100_000)
+}
+
 // The quotient of the tallest tower's nth power has the powers of the others, up to the nth.
 test "a low power of the divisor's tallest tower is divided, on any budget with room to spare" {
   var rng = random.new(each(0..6))
