@@ -84,6 +84,7 @@ fn long_division(number: Giant, divisor: Divisor, budget: Budget) -> Division fa
   proof width_is_bit_length(runs)
   proof covered_bit_length_is_short(number.value(), width(runs), budget)
   proof covered_bit_length_is_short(divisor.number.value(), divisor.width.value(), budget)
+  var runs_at_last_look: Size = divisor.number.stored_runs()
   spec var high = 0
   while not runs.is_empty() {
     invariant division.is_exact(high, divisor.number.value()) and division.fits(budget)
@@ -96,6 +97,14 @@ fn long_division(number: Giant, divisor: Divisor, budget: Budget) -> Division fa
     ahead = long_run_ahead(division.remainder, next, digit_bits, divisor, budget)
     if ahead is none and repeats_too_often(division.remainder, next, divisor, budget) {
       fail :runs(budget.max_runs)
+    }
+
+    // Steps get slower as the remainder grows, so each time that it doubles, it pays to look ahead.
+    if division.remainder.stored_runs() > 2 * runs_at_last_look {
+      runs_at_last_look = division.remainder.stored_runs()
+      if has_too_many_runs_ahead(division.remainder, runs, divisor, budget) {
+        fail :runs(budget.max_runs)
+      }
     }
 
     spec before = runs

@@ -32,3 +32,87 @@ fn repeats_too_often(remainder: Giant, next: Run, divisor: Divisor, budget: Budg
       budget,
     )
 }
+
+// A divisor, as 2^exponent + offset, where the offset is at most 2^(exponent - gap) either way. A
+// sum of towers is that near its tallest.
+type NearPower { divisor: Giant, exponent: Giant, gap: Giant, offset: Difference }
+
+fn Divisor.near_power(self, budget: Budget) -> NearPower? fails TooLarge {
+  runs = @number.runs()
+  top = try runs.last()
+  (exponent, gap) = if top.length.to_int() == 1 {
+    (@width.predecessor(budget), (try runs.get(runs.size - 2)).length)
+  } else {
+    (@width, top.length)
+  }
+
+  offset = difference(@number, Giant.power_of_two(exponent, budget), budget)
+  NearPower { divisor: @number, exponent, gap, offset }
+}
+
+// Returns the remainder of high × 2^exponent + low, whose quotient is within 1 of `high`.
+fn NearPower.remainder(self, high: Giant, low: Giant, budget: Budget) -> Giant fails TooLarge {
+  product = @offset.magnitude.mul(high, budget)
+  excess = if @offset.is_negative {
+    Difference { is_negative: false, magnitude: low.add(product, budget) }
+  } else {
+    difference(low, product, budget)
+  }
+
+  if excess.is_negative or excess.magnitude.compare(@divisor, budget) >= 0 {
+    difference(excess.magnitude, @divisor, budget).magnitude
+  } else {
+    excess.magnitude
+  }
+}
+
+// Returns true only if the quotient gets too many runs from `runs`, the rest of the dividend.
+//
+// Near a power of two, the quotient's next `gap` bits are within 1 of a shift. So this goes that
+// far at each step, and just counts the runs that it finds.
+fn has_too_many_runs_ahead(
+  remainder: Giant,
+  runs: [Run],
+  divisor: Divisor,
+  budget: Budget,
+) -> Bool {
+  claim if result { divisor.width.value() > budget.max_runs + 63 }
+
+  // With a narrower divisor, long division's own digits are about as wide.
+  if not divisor.width.is_over(budget.max_runs + 63) { return false }
+
+  {
+    near = divisor.near_power(budget) else return false
+    var left = remainder, rest = copy runs, room = budget.max_runs + free_runs
+    loop {
+      invariant room >= 0
+      decreases room
+
+      number = append_runs(left, take_top_bits(edit rest, near.gap, budget).runs, budget)
+      cut = number.cut(near.exponent, budget) else return false
+      estimate = cut.high.number(budget)
+      found = sure_runs(estimate)
+      if found > room { return true }
+
+      // A step that finds few of the remainder's runs gains little on long division.
+      if found <= left.stored_runs() / 16 { return false }
+      room -= found
+      left = near.remainder(estimate, Giant.from_runs(cut.low, budget), budget)
+    }
+  } catch _ {
+    false
+  }
+}
+
+// Counts what's stored for the runs of a digit's estimate that the quotient is sure to have. An
+// error of 1 can change the lowest three, and the highest can merge with the digit above.
+fn sure_runs(estimate: Giant) -> Size {
+  top = estimate.runs().last() else return 0
+
+  var above = estimate
+  for _ in 0..3 {
+    if not above.is_zero() { above = above.split().high }
+  }
+
+  max(above.stored_runs() - top.length.stored_runs() - 1, 0)
+}
