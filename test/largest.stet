@@ -11,6 +11,7 @@ fn main() {
   try_deepest()
   try_many_giant_runs()
   try_highest_powers()
+  try_two_million_bits()
 }
 
 fn try_widest() {
@@ -81,6 +82,21 @@ fn try_highest_powers() {
   verify(Giant.of(8).pow(wide) == Giant.power_of_two(wide.mul(three)), "it can be an exponent")
   verify(is_refused(() => three.pow(Giant.of(200_000))), "the highest that's tried is refused")
   verify(is_refused(() => wide.pow(Giant.of(Int.max_value()))), "a hopeless power is refused")
+}
+
+fn try_two_million_bits() {
+  budget = Budget { max_runs: 2_000_000 }
+  plain = Nat.from_u64(3).pow(630_000)
+  (short_runs, ones) =
+    (Giant.from_nat(plain, budget), Giant.power_of_two(Giant.of(1_000_000)).decrement())
+  long_runs = ones.div_rem(Giant.of((1 << 40) - 1)).quotient
+  product = short_runs.mul(long_runs, budget)
+  verify(product.bit_length() == Giant.of(1_998_487), "it has nearly two million bits")
+  verify(
+    product.mul(Giant.of((1 << 40) - 1), budget) == short_runs.mul(ones, budget),
+    "it's the product",
+  )
+  verify(is_refused(() => long_runs.mul(short_runs)), "the default budget refuses it")
 }
 
 fn is_refused(operation: fn() -> Giant fails TooLarge) -> Bool {
