@@ -34,9 +34,11 @@
   of two numbers such as a tower plus, minus or times a small number, up to height 100 at least.
 - A number that fits the budget and is less than the divisor gives 0 and itself, whenever that budget
   is enough to compare the two.
+- A division is never given up for being slow. It's refused early only if its quotient is sure to be
+  over the budget.
 - Dividing by a power of two takes about as long as shifting and subtracting would.
-- The remainder alone may take time for every run that a number counts, even where one length is used
-  many times.
+- The remainder alone, and `==`, may take time for every run that a number counts, even where one
+  length is used many times.
 - Any number to the power 0 is 1, and that includes 0. 0 to any other power is 0, and 1 to any power is
   1. Those hold on any budget.
 - Any number to the power 1 is itself, unless it's over the budget, when rule 4 refuses it.

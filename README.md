@@ -75,6 +75,10 @@ they settle into all zeros or all ones, each repeat adds runs. With T(n) for `to
 | n(n - 1)(n - 2) / 6, for n = T(6) | Nothing is left over, but a third of n - 1 is 0101… too. For n = 3 × T(6), it fits. |
 | T(500) / T(499) | It's a power of two, but its exponent T(499) - T(498) is over the default budget. |
 
+A division is refused early only where its quotient is sure to be over the budget, and never for being
+slow. That takes under a second for a tower divided by a sum of a few lower ones, or a few seconds if
+the divisor nearly fills the budget.
+
 Division does undo a product of numbers with few runs, given room for the numbers on the way.
 
 `rem` needs no quotient and takes no budget. It answers for every number, and every divisor from 1 to
@@ -104,22 +108,45 @@ The budget limits each number, and not all that a call holds at once. A call can
 at each level of nesting, so one sum of numbers 120 levels deep takes 500 MB before the default budget
 refuses it. `to_nat` is limited only by `max_bits`, and stops the program if memory runs out.
 
+## How long calls take
+
 The budget doesn't limit time. A typical decrement takes about 40 ns, and adding two numbers with
-50,000 short runs takes 5 ms. Dividing numbers of 100,000 bits takes under 0.1 s. These three take
-quadratic time, which is minutes or more for tens of thousands of runs:
+50,000 short runs takes 5 ms. Dividing numbers of 100,000 bits takes under 0.1 s. A product of up to two
+million bits is given or refused in about a second, however the runs lie. Dividing by a power of two
+takes about as long as a shift. Comparing T(440) + T(439) with T(440) + T(438) takes 0.2 s.
 
-- Multiplying takes a step for each pair of runs of 32 bits or more: 3 s for two numbers with 2,000 each.
-- Dividing visits all of the divisor's runs for each long run of the quotient: 4 s if each has 300 giant
-  runs. A refusal comes only when the budget is used up, which can take 20 s for a divisor with 100.
-- In `add`, `sub`, `shr` and `from_runs`, one run or count may span many runs whose giant lengths are all
-  unlike: 3 s for 8,000 runs of lengths 1, 4, 16 and so on. `compare` subtracts only if a bit length
-  is refused.
+These are the kinds of call that are known to take minutes or more, on large enough numbers:
 
-`pow` squares repeatedly, and takes as long as those products do: 12 ms for 3^60,000, but 8 s for
-(T(6) + 1)^500, which has 500 giant runs. Refusing (T(6) + 1)^200,000 takes about as long.
-
-`rem` takes up to a few µs for each run that `stored_runs` counts. A length that's used many times
-counts each time, so a huge budget can make a number that's small in memory but takes years.
+- **A product with a factor of over 2^23 bits,** about eight million, not counting the zeros that it
+  ends with. Each long run of one factor, of 32 bits or more, then visits all the runs of the other.
+  That's 3 s for two numbers with 2,000 long runs each, and minutes for 3^300,000 times 250,000 ones
+  that are 40 bits apart.
+- **A power** squares repeatedly, and takes as long as those products do: 12 ms for 3^60,000, but 9 s
+  for (T(6) + 1)^500, which has 500 giant runs. Refusing (T(6) + 1)^200,000 takes about as long.
+- **A division whose quotient has many long runs,** since each of them visits all the runs of the
+  divisor and the remainder. That's up to 25 s if the quotient and the divisor have 200 giant runs each,
+  and 11 s for 10,000 ones, a million bits apart, divided by 2^(5 × 10^9) + 1.
+  T(7)^32 / (T(7) + T(6) + T(5) + 1) takes a minute. A power of two is only divided by in this way if
+  the budget isn't enough to find where it cuts the number.
+- **A refused division** takes that long too, unless it can be told early. It can if the dividend has a
+  run that's over `max_runs` times as long as the divisor, as a taller tower does. It usually can if the
+  divisor is a sum of a few towers, but not if the remainder outgrows the budget first. So
+  T(16)^1,000 / (T(16) + T(15) + … + 1) is refused in under a second with 11 terms, and
+  T(200)^1,000 / (T(200) + T(199) + 1) in 5 s, but each takes far longer with one more tower.
+- **Adding or subtracting sums of tall towers** can take a step for each run at each level.
+  T(440) + T(439) minus T(440) + T(438) takes 3 s to be refused, and at height 1,000 over a minute. If the
+  answer is below zero, you're told as soon as `compare` would. Products and shifts add lengths too.
+- **One run or count that spans many runs whose giant lengths are all unlike,** in `add`, `sub`, `shr`,
+  `from_runs` or a division by a power of two: 3 s for 8,000 runs of lengths 1, 4, 16 and so on.
+  `compare` subtracts only if a bit length is refused.
+- **Numbers that are thousands of levels deep** can take a step, and memory, for each pair of levels,
+  which is a minute and many GB at depth 10,000. `compare`, and a `shr` that gives 0, nearly always
+  avoid that. They don't if the two numbers are alike in their deepest levels and one also has several
+  very deep lengths: 6 s and 2 GB at depth 4,000.
+- **A length that's used many times** counts each time in `stored_runs`, and `rem`, `==` and most other
+  calls visit it each time. `rem` takes up to a few µs for each. So a huge budget can make a number
+  that's small in memory but takes years.
+- **Whatever a huge budget lets grow,** such as 3^(10^12), until it runs out of time or memory.
 
 ## What's proved
 
@@ -136,6 +163,8 @@ a call that's proved to answer may still take too long, or run out of room.
   reason whenever the budget is enough to `compare` the two numbers.
 - The quotient times the divisor, plus the remainder, is exactly the number, and the remainder is less
   than the divisor. `rem` gives that same remainder.
+- Dividing by a power of two gives the quotient that `shr` does, and the bits that are shifted out as
+  its remainder.
 - `rem` gives the exact remainder for every number, and every divisor from 1 to 2^63 - 1.
 - `div_rem` and `rem` fail with `DivisionByZero` just when the divisor is 0.
 - A power is exactly the product of that many copies of the base.
@@ -184,8 +213,11 @@ at most `max_runs` + 63 bits, which is 100,063 by default, or at most 63 if `max
 - That `pow` refuses a hopeless exponent at once. Tests try powers with trillions of bits, on budgets
   that are one run short.
 - Which limit a `TooLarge` names.
-- That `compare` and `bit_length` are quick on numbers with many long runs.
+- That `compare` and `bit_length` are quick on numbers with many long runs, and the rest of what "How
+  long calls take" says is quick. Tests draw cases of each kind, and have to finish within a time limit.
+- That a division is only refused early if its quotient is over the budget. Tests check that against
+  ordinary integers. It's proved only that this never happens to two ordinary numbers.
 - Which form a number prints in, and that it's short. Tests try both sides of each edge between digits,
   a flat sum and a factored one.
 - That the stack is enough. A script runs the widest and deepest numbers. Every recursive call checks
-  the stack at run time, and the 6 unproved guards that `stet add` reports are among those checks.
+  the stack at run time, and the 7 unproved guards that `stet add` reports are among those checks.
