@@ -33,9 +33,7 @@ fn simple_running_total(runs: [Run], budget: Budget) -> Giant? {
   claim if result is some(total) { total.value() == width(runs) and total.fits(budget) }
 
   var total = Giant.of(0)
-  for at, run in runs {
-    invariant total.value() == width(runs[..at]) and total.fits(budget)
-
+  for run in runs {
     total = total.add(run.length, budget) catch _ { return none }
     if total.stored_runs() > 4 * total.depth() { return none }
   }

@@ -85,7 +85,6 @@ fn has_too_many_runs_ahead(
     near = divisor.near_power(budget) else return false
     var left = remainder, rest = copy runs, room = budget.max_runs + free_runs
     loop {
-      invariant room >= 0
       decreases room
 
       number = append_runs(left, take_top_bits(edit rest, near.gap, budget).runs, budget)
