@@ -1,6 +1,7 @@
 // Tests of the private code that `rem` and `div_rem` need in order to be quick.
 
 import random
+import ./tests/samples { Span, draw_bits, nat, parse_bits }
 
 test "small totients count the numbers that share no factor" {
   for number in 1..=300 {
@@ -86,24 +87,20 @@ test "a quotient is only said to repeat too often if it's over the budget" {
   expect refused > 500
 }
 
-// Returns `count` bits, in runs of up to `longest`.
-fn draw_bits(edit rng: random.Rng, count: Int, longest: Int) -> Nat {
-  var bits = ""
-  while bits.size < count { bits.add("{rng.below(2)}".repeat(1 + rng.below(longest))) }
-  Nat.parse_radix(bits[..count], 2, count) else panic("those are binary digits")
-}
-
 test "looking ahead finds most of a quotient's runs, and never more than it has" (seed: u64) {
   var rng = random.new(seed)
 
   // The divisor has more bits than the quotient has runs, or there'd be no looking ahead.
   (exponent, gap) = (40_000, 20_000 + rng.below(19_000))
-  power = Nat.from_u64(1).shl(exponent).to_integer()
-  offset = draw_bits(edit rng, 8, 2).add(Nat.from_u64(1)).shl(exponent - gap - 9).to_integer()
+  power = nat(1).shl(exponent).to_integer()
+  offset = nat(u64(1 + rng.below(256))).shl(exponent - gap - 9).to_integer()
   plain = (if rng.below(2) == 0 { power.add(offset) } else { power.sub(offset) }).magnitude
   divisor = Divisor { number: Giant.from_nat(plain), width: Giant.of(plain.bit_length()) }
 
-  (high, low) = (draw_bits(edit rng, exponent - 1, 1000), draw_bits(edit rng, 200_000, 1000))
+  // These are cut from the middle, so that they can begin and end with either bit.
+  span = Span { least: 1, most: 2000 }
+  bits = draw_bits(edit rng, 300_000, span, span)
+  (high, low) = (parse_bits(bits[50_000..][..exponent - 1]), parse_bits(bits[90_000..290_000]))
   (remainder, runs) = (Giant.from_nat(high), Giant.from_nat(low).runs())
   division = high.shl(low.bit_length()).add(low).div_rem(plain) else panic("the divisor isn't 0")
   needed = Giant.from_nat(division.quotient).stored_runs()

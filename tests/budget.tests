@@ -1,6 +1,5 @@
-import big { Nat }
 import giant { BelowZero, Budget, Giant, TooLarge }
-import ./samples { Length, Shape, build, giant_of, nat_of }
+import ./samples { Length, Shape, budget_for, build, giant_of, nat_of, unmeasurable }
 
 test "counting and powers need just the room that their answer takes" (shape: Shape) {
   number = build(shape)
@@ -22,11 +21,6 @@ fn expect_no_spare_room(operation: fn(Budget) -> Giant fails TooLarge | BelowZer
     expect operation(Budget { max_runs: max_runs - 1 }) fails TooLarge
     expect operation(Budget { max_depth: max_depth - 1 }) fails TooLarge
   }
-}
-
-// The least budget that's promised to be enough for numbers with as many bits as this one.
-fn budget_for(largest: Nat) -> Budget {
-  Budget { max_runs: max(largest.bit_length() - 63, 0), max_depth: 1 }
 }
 
 test "a run for each bit is enough to add and subtract" (a: List<Length>, b: List<Length>) {
@@ -102,10 +96,12 @@ test "zeros below the factors never stop a product that fits" {
 }
 
 test "a number whose bit length is over the default budget can be used with a larger one" {
-  (ones, zeros) = (Giant.tower(481).decrement(), Giant.tower(479))
-  (number, budget) = (ones.shl(zeros), Budget { max_runs: 2_000_000 })
+  (number, budget) = (unmeasurable(), Budget { max_runs: 2_000_000 })
   expect number.bit_length() fails :runs(100_000)
   expect number.compare(Giant.tower(481), budget) == 1
   expect number.compare(Giant.tower(6), budget) == 1 and number.shr(number, budget).is_zero()
+
+  zeros = number.runs()[0].length
+  ones = number.shr(zeros)
   expect number.mul(number, budget) == ones.mul(ones).shl(zeros.add(zeros))
 }

@@ -1,7 +1,9 @@
 import big { Nat }
 import giant { BelowZero, Budget, Giant }
 import random
-import ./samples { Length, Shape, alternating, build, giant_of, nat, nat_of, sum_of_towers }
+import ./samples {
+  Length, Shape, alternating, build, giant_of, nat, nat_of, sum_of_towers, unmeasurable,
+}
 
 test "order and bit length agree with ordinary integers" (a: List<Length>, b: List<Length>) {
   expect giant_of(a).compare(giant_of(b)) == nat_of(a).compare(nat_of(b))
@@ -27,7 +29,7 @@ test "even the tallest towers are ordered by height" {
 }
 
 test "a number whose bit length is over the budget is compared with far and near ones" {
-  number = Giant.tower(481).decrement().shl(Giant.tower(479))
+  number = unmeasurable()
   expect number.bit_length() fails :runs(100_000)
 
   (less, greater) = each(
@@ -59,14 +61,15 @@ test "many long runs are measured quickly, whatever their order" {
 }
 
 test "two sums that share their tallest tower are ordered within a test's limits" {
-  (a, b) = (sum_of_towers([440, 439]), sum_of_towers([440, 438]))
+  (a, b) = (sum_of_towers(440, [1, 1]), sum_of_towers(440, [1, 0, 1]))
   expect a.compare(b) == 1 and b.compare(a) == -1
   expect b.sub(a) fails BelowZero {}
 }
 
 test "so are two that need a larger budget" {
   budget = Budget { max_runs: 2_000_000, max_depth: 1000 }
-  (a, b) = (sum_of_towers([1000, 999], budget), sum_of_towers([1000, 998], budget))
+  (a, b) =
+    (sum_of_towers(1000, [1, 1], budget: budget), sum_of_towers(1000, [1, 0, 1], budget: budget))
   expect a.compare(b, budget) == 1
 }
 
@@ -77,19 +80,10 @@ type Multiple = Int where -1 <= it <= 2
 
 fn expect_order_of_multiples(tallest: Int, a: Multiples, b: Multiples) {
   budget = Budget { max_runs: 1_000_000 }
-  (x, y) = (with_multiples(tallest, a, budget), with_multiples(tallest, b, budget))
+  x = sum_of_towers(tallest, [1] + a, budget: budget)
+  y = sum_of_towers(tallest, [1] + b, budget: budget)
   expect x.compare(y, budget) == Int(a > b) - Int(a < b)
   if a < b { expect x.sub(y, budget) fails BelowZero {} }
-}
-
-fn with_multiples(tallest: Int, multiples: Multiples, budget: Budget) -> Giant {
-  var total = Giant.tower(tallest)
-  for at, multiple in multiples {
-    term = Giant.tower(tallest - 1 - at).mul(Giant.of(multiple.abs()))
-    total = if multiple < 0 { total.sub(term, budget) } else { total.add(term, budget) }
-  }
-
-  total
 }
 
 test "the highest tower that differs decides the order" (a: Multiples, b: Multiples) {

@@ -1,7 +1,7 @@
 import big { Nat }
 import giant { Budget, Giant, Word }
 import random
-import ./samples { Length, Shape, build, comb, giant_of, nat, nat_of }
+import ./samples { Length, Shape, Span, build, comb, draw_bits, giant_of, nat, nat_of, parse_bits }
 
 test "products agree with ordinary integers" (a: List<Length>, b: List<Length>) {
   product = Giant.from_nat(nat_of(a).mul(nat_of(b)))
@@ -101,14 +101,18 @@ fn draw_layout(edit rng: random.Rng, bits: Int) -> Nat {
   var digits = ""
   for stretch in 1..=stretches {
     (ones, zeros) = (scales[rng.below(scales.size)], scales[rng.below(scales.size)])
-    spread = rng.below(2)
-    while digits.size < bits * stretch / stretches {
-      digits.add("1".repeat(ones + spread * rng.below(ones + 1)))
-      digits.add("0".repeat(zeros + spread * rng.below(zeros + 1)))
-    }
+    spread = 1 + rng.below(2)
+    digits.add(
+      draw_bits(
+        edit rng,
+        bits * stretch / stretches - digits.size,
+        Span { least: ones, most: spread * ones },
+        Span { least: zeros, most: spread * zeros },
+      )
+    )
   }
 
-  Nat.parse_radix(digits + "1", 2, digits.size + 1) else panic("those are binary digits")
+  parse_bits(digits + "1")
 }
 
 test "a wide product is given or refused within a test's limits, however the runs lie" {

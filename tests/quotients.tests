@@ -2,16 +2,16 @@ import big { Nat }
 import giant { Budget, Division, DivisionByZero, Giant }
 import random
 import ./samples {
-  FactorShape, Length, Shape, alternating, build, comb, giant_of, nat, nat_of, sum_of_towers,
+  FactorShape, Length, Shape, alternating, budget_for, build, comb, nat, nat_of, parse_bits,
+  sum_of_towers, unmeasurable,
 }
 
 fn division_of(quotient: Giant, remainder: Int) -> Division {
   Division { quotient, remainder: Giant.of(remainder) }
 }
 
-// This uses the least budget on which both numbers are ordinary.
 fn expect_plain_division(a: Nat, b: Nat) {
-  budget = Budget { max_runs: max(max(a.bit_length(), b.bit_length()) - 63, 0), max_depth: 1 }
+  budget = budget_for(if a.compare(b) > 0 { a } else { b })
   (number, divisor) = (Giant.from_nat(a), Giant.from_nat(b))
   match a.div_rem(b) {
     some(plain) => expect number.div_rem(divisor, budget) == Division {
@@ -43,8 +43,7 @@ test "so does division by a number too wide to write out" (
 test "numbers of 100,000 bits divide within a test's limits, however long their runs are" {
   length = each(1, 33, 300, 5000)
   bits = ("1".repeat(length) + "0".repeat(length)).repeat(25_000 / length) + "1"
-  divisor = Nat.parse_radix(bits, 2, bits.size) else panic("those are binary digits")
-  expect_plain_division(each(nat(1).shl(100_000), nat(3).pow(63_000)), divisor)
+  expect_plain_division(each(nat(1).shl(100_000), nat(3).pow(63_000)), parse_bits(bits))
 }
 
 test "10^40 is one more than a multiple of 10^20 + 1" {
@@ -159,11 +158,10 @@ test "under any budget, a division is exact or is refused" (
 }
 
 test "a number less than the divisor is the remainder, if it fits the budget" {
-  unmeasured = Giant.tower(481).decrement().shl(Giant.tower(479))
   (number, divisor) = each(
     (Giant.tower(499), Giant.tower(500)),
-    (Giant.tower(6), unmeasured),
-    (unmeasured, unmeasured.increment()),
+    (Giant.tower(6), unmeasurable()),
+    (unmeasurable(), unmeasurable().increment()),
   )
 
   expect number.div_rem(divisor) == Division { quotient: Giant.of(0), remainder: number }
@@ -228,20 +226,15 @@ test "it's given or refused within a test's limits, wherever it cuts however man
 }
 
 test "a division by a sum of a few towers is refused within a test's limits" {
-  expect Giant.tower(8).div_rem(sum_of_towers([7, 6, 0])) fails :runs(100_000)
-  expect Giant.tower(8).div_rem(sum_of_towers([7, 6, 5, 0])) fails :runs(100_000)
-  expect Giant.tower(10).div_rem(sum_of_towers([9, 8, 7, 6, 5, 0])) fails :runs(100_000)
+  expect Giant.tower(8).div_rem(sum_of_towers(7, [1, 1], 1)) fails :runs(100_000)
+  expect Giant.tower(8).div_rem(sum_of_towers(7, [1, 1, 1], 1)) fails :runs(100_000)
+  expect Giant.tower(10).div_rem(sum_of_towers(9, [1, 1, 1, 1, 1], 1)) fails :runs(100_000)
 }
 
 // Returns the tallest tower, plus or minus 1 and each of the `count` towers below it.
 fn draw_towers(edit rng: random.Rng, tallest: Int, count: Int) -> Giant {
-  var total = Giant.tower(tallest)
-  for at in 0..=count {
-    term = Giant.tower(if at == count { 0 } else { tallest - 1 - at })
-    total = if rng.below(3) == 0 { total.sub(term) } else { total.add(term) }
-  }
-
-  total
+  signs = List.filled_by(count + 1, _ => if rng.below(3) == 0 { -1 } else { 1 })
+  sum_of_towers(tallest, [1] + signs[..count], signs[count])
 }
 
 test "a taller tower is refused within a test's limits, whichever towers divide it" {

@@ -1,6 +1,6 @@
 import giant { Bit, Budget, Giant, Run }
 import random
-import ./samples { Length, Shape, build, count_of, giant_of, nat_of }
+import ./samples { Length, Shape, build, count_of, giant_of, nat_of, unmeasurable }
 
 test "shifts agree with ordinary integers" (lengths: List<Length>, distance: Length) {
   count = count_of(distance)
@@ -27,7 +27,7 @@ test "a tall tower can be shifted out altogether" {
 }
 
 test "a number whose bit length is over the budget can be shifted out too" {
-  number = Giant.tower(481).decrement().shl(Giant.tower(479))
+  number = unmeasurable()
   expect number.shr(each(number, number.increment(), Giant.tower(482), Giant.tower(504))).is_zero()
 }
 
