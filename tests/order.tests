@@ -66,7 +66,7 @@ test "two sums that share their tallest tower are ordered within a test's limits
   expect b.sub(a) fails BelowZero {}
 }
 
-test "so are two that need a larger budget" {
+test "two sums of towers that need a larger budget are ordered within a test's limits" {
   budget = Budget { max_runs: 2_000_000, max_depth: 1000 }
   (a, b) =
     (sum_of_towers(1000, [1, 1], budget: budget), sum_of_towers(1000, [1, 0, 1], budget: budget))
@@ -86,11 +86,11 @@ fn expect_order_of_multiples(tallest: Int, a: Multiples, b: Multiples) {
   if a < b { expect x.sub(y, budget) fails BelowZero {} }
 }
 
-test "the highest tower that differs decides the order" (a: Multiples, b: Multiples) {
+test "the highest tower that differs decides the order of two sums" (a: Multiples, b: Multiples) {
   for tallest in [8, 20] { expect_order_of_multiples(tallest, a, b) }
 }
 
-test "it's found within a test's limits, however tall the towers are" {
+test "sums of towers are ordered within a test's limits, however tall the towers are" {
   set_time_limit(60s)
   var rng = random.new(each(0..6))
   a = List<Multiple>.filled_by(4, _ => rng.below(4) - 1)

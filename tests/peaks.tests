@@ -72,7 +72,7 @@ test "very deep numbers are shifted away and ordered within a test's limits, how
   expect greater.shr(less, deepest).is_zero()
 }
 
-test "so are those that are alike for many levels" {
+test "very deep numbers that are alike for many levels are shifted away and ordered in time" {
   (alike, nesting) = (each(20, 5000, 9900), two_then_ones)
   seed = nesting.repeat(Giant.of(65_536), alike)
   (less, greater) = each((seed.decrement(deepest), seed), (seed, seed.increment(deepest)))
@@ -80,7 +80,7 @@ test "so are those that are alike for many levels" {
   expect a.compare(b, deepest) == -1 and nesting.repeat(a, 1).shr(b, deepest).is_zero()
 }
 
-test "a count may have runs of several very deep lengths" {
+test "a very deep number is shifted away by a count that has several very deep lengths" {
   number = Nesting { bit: 0, above: 1, below: 2 }.repeat(Giant.of(65_536), 9990)
   bits = number.bit_length(deepest)
   expect number.shr(bits.shl(bits, deepest), deepest).is_zero()

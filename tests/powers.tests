@@ -90,7 +90,7 @@ test "a power may have nearly as many bits as the budget has runs" {
   expect wide.bit_length() == Giant.of(95_098) and wide.rem(10_000_000_000) == 9313200001
 }
 
-test "other bases are refused an exponent above 200,000" {
+test "a base that isn't a power of two is refused an exponent above 200,000" {
   tower = Giant.tower(6)
   expect power(3, 200_001) fails :runs(100_000)
   expect Giant.of(10).pow(tower) fails :runs(100_000)

@@ -15,7 +15,7 @@ test "a product of Ints may outgrow an Int" (a: Word, b: Word) {
   expect Giant.of(a).mul(Giant.of(b)) == Giant.from_nat(nat(u64(a)).mul(nat(u64(b))))
 }
 
-test "numbers with many short runs multiply too" {
+test "numbers with many short runs are multiplied" {
   (a, b) = (Giant.from_nat(nat(3).pow(2000)), Giant.from_nat(nat(5).pow(2000)))
   expect a.mul(b) == Giant.from_nat(nat(15).pow(2000))
   expect a.mul(b, Budget { max_runs: 3000 }) fails :runs(3000)
@@ -80,14 +80,14 @@ test "many short runs times many long ones is within a test's limits" {
   expect_bits_and_remainder(wider, 875_449, 392_794_876)
 }
 
-test "so is such a product that has few runs" {
+test "many short runs times many long ones is within a test's limits, if the product has few runs" {
   power = power_of_three(20_000)
   product = power.mul(Giant.of((1 << 40) - 1)).mul(comb(40_000, Giant.of(40)))
   expect product == power.mul(Giant.power_of_two(Giant.of(1_600_000)).decrement())
   expect_bits_and_remainder(product, 1_631_700, 186_288_377)
 }
 
-test "so is a power whose squares have both kinds of run" {
+test "a power whose squares have both short and long runs is within a test's limits" {
   base = Giant.power_of_two(Giant.of(1000)).increment()
   power = base.pow(Giant.of(1000), Budget { max_runs: 1_000_000 })
   expect_bits_and_remainder(power, 1_000_001, 443_994_095)

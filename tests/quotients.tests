@@ -26,7 +26,7 @@ test "division agrees with ordinary integers" (a: List<Length>, b: List<Length>)
   expect_plain_division(nat_of(a), nat_of(b))
 }
 
-test "so does division by a number too wide to write out" (
+test "division by a number too wide to write out agrees with ordinary integers" (
   high: List<Length>,
   low: List<Length>,
   times: List<Length>,
@@ -66,7 +66,7 @@ test "a quotient may have a run that's a tower long" {
     == division_of(tower.decrement(), 6)
 }
 
-test "so may a remainder" {
+test "a remainder may have a run that's a tower long" {
   quotient = Giant.power_of_two(Giant.tower(6).sub(Giant.tower(5))).decrement()
   expect Giant.tower(7).decrement().div_rem(Giant.tower(6))
     == Division { quotient, remainder: Giant.tower(6).decrement() }
@@ -79,7 +79,7 @@ test "the ways to choose 3 of a giant number can be counted" {
     == division_of(Giant.tower(6).shr(Giant.of(1)).mul(others), 0)
 }
 
-test "those of a tower can't be stored, though the division leaves nothing over" {
+test "the ways to choose 3 of a tower can't be stored, though the division leaves nothing over" {
   n = Giant.tower(6)
   product = n.mul(n.decrement()).mul(n.sub(Giant.of(2)))
   expect product.rem(6) == 0
@@ -126,7 +126,7 @@ test "division undoes a product of numbers near towers" (a: Height, m: Small, b:
   expect_products_undone(near_tower(a, m), near_tower(b, n))
 }
 
-test "it does so for the tallest that are promised" {
+test "division undoes a product of numbers near the tallest towers that are promised" {
   (a, b) = each((100, 100), (100, 99), (99, 100), (5, 100), (100, 5))
   expect_products_undone(near_tower(a, 1), near_tower(b, 1000))
 }
@@ -185,7 +185,7 @@ test "a number with many long runs is divided by a power of two within a test's 
     == Division { quotient: zero, remainder: number }
 }
 
-test "so is one with many giant runs" {
+test "a number with many giant runs is divided by a power of two within a test's limits" {
   spacing = Giant.tower(5).increment()
   (number, half) = (comb(20_000, spacing), comb(10_000, spacing))
   expect number.div_rem(Giant.power_of_two(Giant.tower(5).mul(Giant.of(10_000))))
@@ -207,7 +207,7 @@ test "dividing by a power of two is shifting and subtracting" (
   expect number.div_rem(Giant.power_of_two(count)) == shift_and_subtract(number, count)
 }
 
-test "it's given or refused within a test's limits, wherever it cuts however many runs" {
+test "a division by a power of two is given or refused within a test's limits, wherever it cuts" {
   var rng = random.new(each(0..12))
   scales = [Giant.of(1), Giant.of(1_000_000), Giant.tower(5), Giant.tower(6)]
   (one, other) = (scales[1 + rng.below(3)], scales[rng.below(4)])
@@ -237,7 +237,7 @@ fn draw_towers(edit rng: random.Rng, tallest: Int, count: Int) -> Giant {
   sum_of_towers(tallest, [1] + signs[..count], signs[count])
 }
 
-test "a taller tower is refused within a test's limits, whichever towers divide it" {
+test "dividing a tower by any sum of lower ones is refused within a test's limits" {
   var rng = random.new(each(0..12))
   tallest = 12 + rng.below(60)
   divisor = draw_towers(edit rng, tallest, 2 + rng.below(6)).shl(Giant.of(rng.below(3)))
@@ -246,7 +246,7 @@ test "a taller tower is refused within a test's limits, whichever towers divide 
   expect number.div_rem(divisor) fails :runs(100_000)
 }
 
-test "so is a high power of the divisor's tallest tower" {
+test "dividing a high power of the divisor's tallest tower is refused within a test's limits" {
   var rng = random.new(each(0..6))
   tallest = 10 + rng.below(4)
   divisor = draw_towers(edit rng, tallest, 2 + rng.below(3))

@@ -25,7 +25,7 @@ test "a tall tower can be shifted out altogether" {
   expect number.shr(each(number.bit_length(), tower, Giant.tower(504))).is_zero()
 }
 
-test "a number whose bit length is over the budget can be shifted out too" {
+test "a number whose bit length is over the budget can be shifted out" {
   number = unmeasurable()
   expect number.shr(each(number, number.increment(), Giant.tower(482), Giant.tower(504))).is_zero()
 }

@@ -9,7 +9,7 @@ test "sums and differences agree with ordinary integers" (a: List<Length>, b: Li
   }
 }
 
-test "runs may be empty or repeat a bit" (runs: List<(Bit, Length)>) {
+test "a number can be made from runs that are empty or repeat a bit" (runs: List<(Bit, Length)>) {
   var plain = nat(0)
   for (bit, length) in reverse runs {
     for _ in 0..count_of(length) { plain = plain.shl(1).add(nat(u64(bit))) }
