@@ -28,6 +28,12 @@ test "a number that just fits its budget is made, and the next is refused" {
   expect Giant.tower(11, Budget { max_depth: 6 }) fails :depth(6)
 }
 
+test "a number that's over both limits is refused for its runs" {
+  expect Giant.tower(11, Budget { max_runs: 6, max_depth: 6 }) fails :runs(6)
+  expect Giant.tower(11, Budget { max_runs: 7, max_depth: 6 }) fails :depth(6)
+  expect Giant.tower(11, Budget { max_runs: 7, max_depth: 7 }) == Giant.tower(11)
+}
+
 expect Giant.tower(Int.max_value()) fails :depth(500)
 expect "{TooLarge.runs(6)}" == "the operation needs more runs than the budget's max_runs of 6"
 expect "{TooLarge.depth(6)}" == "the operation nests deeper than the budget's max_depth of 6"

@@ -57,6 +57,15 @@ test "a deep shift leaves nothing just when the count reaches the bit length" (
   }
 }
 
+test "numbers are shifted and ordered alike on both sides of the depth where peaks are used" {
+  depth = each(127, 128, 129)
+  number = two_then_ones.repeat(Giant.of(65_536), depth)
+  bits = number.bit_length()
+  expect number.depth() == depth
+  expect number.shr(bits).is_zero() and number.shr(bits.decrement()) == Giant.of(1)
+  expect number.compare(number.increment()) == -1
+}
+
 fn draw_nesting(edit rng: random.Rng) -> Nesting {
   Nesting { bit: rng.below(2), above: rng.below(3), below: rng.below(3) }
 }

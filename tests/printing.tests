@@ -20,6 +20,7 @@ test "one run of 32 bits, wherever it is, turns digits into an expression" {
 }
 
 expect "{Giant.of(Int.max_value())}" == "9223372036854775807"
+expect "{Giant.of(10).pow(Giant.of(40))}" == "9094947017729282379150390625*2^40"
 
 test "a regular number prints as a person would write it" {
   text = each(

@@ -93,6 +93,12 @@ test "a power whose squares have both short and long runs is within a test's lim
   expect_bits_and_remainder(power, 1_000_001, 443_994_095)
 }
 
+test "squares are right on both sides of 2^23 bits, the widest factor that's written out" {
+  (under, over) = (comb(300, Giant.of(28_000)), comb(300, Giant.of(28_100)))
+  expect_bits_and_remainder(under.mul(under), 16_744_001, 852_089_850)
+  expect_bits_and_remainder(over.mul(over), 16_803_801, 841_482_227)
+}
+
 // Returns an odd number of about `bits` bits, in up to four stretches. Each has its own scale for
 // its runs of ones and for its runs of zeros, and they're either all alike or uneven.
 fn draw_layout(edit rng: random.Rng, bits: Int) -> Nat {

@@ -60,6 +60,20 @@ test "a third of a power of two takes a run for each bit" {
   expect Giant.tower(6).div_rem(Giant.of(3)) fails :runs(100_000)
 }
 
+test "a quotient of short runs may fill the budget exactly" {
+  (power, three) = (Giant.power_of_two(Giant.of(1000)), Giant.of(3))
+  third = power.div_rem(three, Budget { max_runs: 936 })
+  expect third.quotient.stored_runs() == 936 and third.remainder == Giant.of(1)
+  expect power.div_rem(three, Budget { max_runs: 935 }) fails :runs(935)
+}
+
+test "a quotient by a tower may fill the budget exactly" {
+  (number, divisor) = (Giant.tower(8).sub(Giant.tower(7)), Giant.tower(7))
+  quotient = Giant.power_of_two(Giant.tower(7).sub(Giant.tower(6))).decrement()
+  expect number.div_rem(divisor, Budget { max_runs: 8 }) == division_of(quotient, 0)
+  expect number.div_rem(divisor, Budget { max_runs: 7 }) fails :runs(7)
+}
+
 test "a quotient may have a run that's a tower long" {
   tower = Giant.tower(each(6, 100))
   expect tower.mul(tower).add(Giant.of(5)).div_rem(tower.increment())

@@ -39,6 +39,18 @@ test "tall towers of different heights can be added and taken apart" {
   expect a.add(b).sub(a) == b and a.sub(b).add(b) == a
 }
 
+test "the default budget holds the sum of two neighboring towers up to height 449" {
+  total = Giant.tower(449).add(Giant.tower(448))
+  expect total.stored_runs() == 99_681 and total.depth() == 445
+  expect Giant.tower(450).add(Giant.tower(449)) fails :runs(100_000)
+}
+
+test "a sum of tall towers is subtracted from itself and from its neighbors" {
+  total = Giant.tower(440).add(Giant.tower(439))
+  expect total.sub(total).is_zero() and total.increment().sub(total) == Giant.of(1)
+  expect total.sub(total.increment()) fails BelowZero {}
+}
+
 test "taking away a taller tower is below zero, however large the gap would be" {
   expect Giant.tower(479).sub(Giant.tower(480)) fails BelowZero {}
   expect Giant.of(each(0, 1, 5)).sub(Giant.tower(9), Budget { max_runs: 4 }) fails BelowZero {}
