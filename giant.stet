@@ -14,6 +14,7 @@ import big { Integer, Nat }
 
 part src/budget
 part src/form
+part src/splits
 part src/runs
 part src/nat
 part src/counting

@@ -1,5 +1,5 @@
-// How a number is stored. All arithmetic is built on `split`, which takes a number's lowest run
-// off, and `join`, which puts one on.
+// How a number is stored. All arithmetic is built on `join`, which puts a run below a number's
+// bits, and on `split`, in splits.stet, which takes it off again.
 
 part of giant
 
@@ -102,35 +102,6 @@ pub fn Giant.depth(self) -> DepthLimit {
   claim result == depth_to_store(@value())
 
   if @form is :node(node) { node.depth } else { 0 }
-}
-
-// A number, as its lowest `length` bits, which are all `bit`, and the bits above them.
-type Split { high: Giant, bit: Bit, length: Giant }
-
-spec fn Split.value(self) -> Int { with_run(@high.value(), @bit, @length.value()) }
-
-// Takes the lowest run off a number.
-fn Giant.split(self) -> Split {
-  proved require @value() > 0
-  claim result.value() == @value()
-  claim is_whole_run(result.high.value(), result.bit, result.length.value())
-
-  match @form {
-    :node(node) => Split { high: node.high, bit: node.bit, length: node.length }
-    :word(word) => {
-      length = lowest_run_length(word)
-      proof pow2_is_shift(length)
-      Split { high: Giant.of(word >> length), bit: word % 2, length: Giant.of(length) }
-    }
-  }
-}
-
-fn lowest_run_length(word: Word) -> Int {
-  require word > 0
-  claim 1 <= result <= 63 and (word >> result) % 2 != word % 2
-  claim ((word >> result) + word % 2) * (1 << result) == word + word % 2
-
-  (if word % 2 == 1 { ~word } else { word }).trailing_zeros()
 }
 
 // Puts a whole run below the bits of `high`. Nothing else makes a Node, so every new number is

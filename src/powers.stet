@@ -34,11 +34,9 @@ pub fn Giant.pow(self, exponent: Giant, budget: Budget = Budget {}) -> Giant fai
   // Multiplying the exponent by 1 could be refused, where the power itself fits.
   if @to_int() == 2 { return Giant.power_of_two(exponent, budget) }
 
-  split = @split_low_zeros()
-  proof power_of_two_is_one_and_zeros(split.high.value(), split.length)
-  if split.high.to_int() == 1 {
-    proof zeros_multiply(split.length.value(), exponent.value())
-    return Giant.power_of_two(split.length.mul(exponent, budget), budget)
+  if @exact_log2() is some(zeros) {
+    proof zeros_multiply(zeros.value(), exponent.value())
+    return Giant.power_of_two(zeros.mul(exponent, budget), budget)
   }
 
   proof giant_exponent_gives_too_many_bits(@value(), exponent.value(), budget)

@@ -38,14 +38,6 @@ pub fn Giant.mul(self, other: Giant, budget: Budget = Budget {}) -> Giant fails 
   odd_product.shl(x.length.add(y.length, budget), budget)
 }
 
-// Takes off the zeros that a number ends with, which may be none.
-fn Giant.split_low_zeros(self) -> Split {
-  proved require @value() > 0
-  claim result.value() == @value() and result.bit == 0 and result.high.value() % 2 == 1
-
-  if @is_odd() { Split.before(self) } else { @split() }
-}
-
 // A number, with its terms worked out once.
 type Factor { number: Giant, terms: List<Term> }
   claim add_up_to(0, @terms, @number.value())

@@ -44,8 +44,7 @@ pub fn Giant.div_rem(self, divisor: Giant, budget: Budget = Budget {}) -> Divisi
   }
 
   // A cut works from the bottom up, so it can be refused a length that long division doesn't need.
-  Split { high: odd_part, length: zeros, .. } = divisor.split_low_zeros()
-  if odd_part.to_int() == 1 and @cut(zeros, budget) is some(cut) {
+  if divisor.exact_log2() is some(zeros) and @cut(zeros, budget) is some(cut) {
     return Division {
       quotient: cut.high.number(budget),
       remainder: Giant.from_runs(cut.low, budget),

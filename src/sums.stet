@@ -186,36 +186,6 @@ fn combine_low_bits(a: Giant, operator: Operator, b: Giant, budget: Budget) -> C
   Combined { runs, carry, a_high: x.number(budget), b_high: y.number(budget) }
 }
 
-spec fn Split.is_whole_or_empty(self) -> Bool {
-  @length.value() == 0 or is_whole_run(@high.value(), @bit, @length.value())
-}
-
-// Returns a number's bits, with no run taken off yet.
-fn Split.before(take number: Giant) -> Split {
-  claim result.value() == number.value()
-
-  Split { high: number, bit: 0, length: Giant.of(0) }
-}
-
-// Moves on to the next run if this one is used up. Returns false if there are no more.
-fn Split.refill(edit self) -> Bool {
-  claim @value() == (old self).value()
-  claim if result { @length.value() > 0 } else { @value() == 0 }
-
-  if not @length.is_zero() { return true }
-  if @high.is_zero() { return false }
-  self = @high.split()
-  true
-}
-
-fn Split.number(self, budget: Budget) -> Giant fails TooLarge {
-  claim if succeeds { result.value() == @value() and result.fits(budget) }
-  claim if budget.covers(@value()) { succeeds }
-  decreases (@value(), 1)
-
-  append_run(@high, @bit, @length, budget)
-}
-
 // Takes as many bits off each run as the shorter one has, and returns how many that is.
 fn take_shorter_run(edit x: Split, edit y: Split, budget: Budget) -> Giant fails TooLarge {
   claim if succeeds {
