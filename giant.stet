@@ -19,6 +19,7 @@ part src/runs
 part src/nat
 part src/counting
 part src/sums
+part src/cuts
 part src/shifts
 part src/order
 part src/peaks
@@ -37,6 +38,7 @@ part proofs/form
 part proofs/budget
 part proofs/runs
 part proofs/sums
+part proofs/cuts
 part proofs/order
 part proofs/peaks
 part proofs/terms

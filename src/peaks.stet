@@ -74,7 +74,7 @@ fn rounded_peak(number: Giant, levels: Size, budget: Budget) -> Giant? {
   proved require number.value() > 0
 
   raised = (try number.peak(levels, budget)).add(Giant.of(1 << 31), budget) catch _ { return none }
-  (try raised.cut(Giant.of(32), budget)).high.number(budget) catch _ { none }
+  raised.cut_low_bits(Giant.of(32), :listed, budget).high.number(budget) catch _ { none }
 }
 
 // Returns the greatest of the lengths that are nested `levels` deep in the number. It leaves out

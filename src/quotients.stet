@@ -43,15 +43,23 @@ pub fn Giant.div_rem(self, divisor: Giant, budget: Budget = Budget {}) -> Divisi
     return Division { quotient: Giant.of(0), remainder: budget.admit(self) }
   }
 
-  // A cut works from the bottom up, so it can be refused a length that long division doesn't need.
-  if divisor.exact_log2() is some(zeros) and @cut(zeros, budget) is some(cut) {
-    return Division {
-      quotient: cut.high.number(budget),
-      remainder: Giant.from_runs(cut.low, budget),
-    }
+  if divide_by_power_of_two(self, divisor, budget) is some(division) { return division }
+  long_division(self, Divisor { number: divisor, width: divisor.bit_length(budget) }, budget)
+}
+
+// Returns none if the divisor isn't a power of two, or the budget isn't enough to find where it
+// cuts the number. Long division works from the other end, so it may still answer.
+fn divide_by_power_of_two(number: Giant, divisor: Giant, budget: Budget) -> Division?
+    fails TooLarge {
+  proved require divisor.value() > 0
+  claim if succeeds and result is some(division) {
+    division.is_exact(number.value(), divisor.value()) and division.fits(budget)
   }
 
-  long_division(self, Divisor { number: divisor, width: divisor.bit_length(budget) }, budget)
+  claim if budget.covers(number.value()) { succeeds }
+
+  cut = number.cut_low_bits(try divisor.exact_log2(), :listed, budget) catch _ { return none }
+  Division { quotient: cut.high.number(budget), remainder: Giant.from_runs(cut.low, budget) }
 }
 
 // A divisor, with its bit length worked out once.
@@ -109,7 +117,7 @@ fn long_division(number: Giant, divisor: Divisor, budget: Budget) -> Division fa
     spec before = runs
     piece = take_top_bits(edit runs, ahead?.length else Giant.of(digit_bits), budget)
     proof {
-      cut_keeps_the_number(high, before, piece.runs, runs)
+      parts_make_the_same_number(high, before, piece.runs, runs)
       bringing_down(
         division.quotient.value(),
         division.remainder.value(),
@@ -197,38 +205,6 @@ fn zeros_ahead(remainder: Giant, next: Run, divisor: Divisor, budget: Budget) ->
 
 fn Giant.is_over(self, limit: Word) -> Bool {
   if @to_int() is some(word) { word > limit } else { true }
-}
-
-// Some of the dividend's bits. The width counts any zeros at the top.
-type Piece { runs: List<Run>, width: Giant }
-  claim @width.value() == width(@runs)
-
-// Takes `count` bits off the top of the runs, or all of them if there are no more than that.
-fn take_top_bits(edit runs: List<Run>, count: Giant, budget: Budget) -> Piece fails TooLarge {
-  claim if succeeds { is_cut(old runs, result.runs, runs) }
-  claim if succeeds { result.width.value() == min(count.value(), width(old runs)) }
-  claim if succeeds and width(old runs) <= count.value() { runs.is_empty() }
-  claim if max(count.value(), width(old runs)) <= Int.max_value() { succeeds }
-
-  var wanted = count
-  for at in reverse 0..runs.size {
-    invariant wanted.value() == count.value() - width(runs[at..])
-
-    proof runs_can_be_cut(0, runs[at..], 1)
-    Run { bit, length } = runs[at]
-    gap = difference(wanted, length, budget)
-    if gap.is_negative {
-      var taken = runs.split_off(at)
-      taken[0] = Run { bit, length: wanted }
-      runs.push(Run { bit, length: gap.magnitude })
-      proof cutting_a_run(old runs, at, taken, runs)
-      return Piece { runs: taken, width: count }
-    }
-
-    wanted = gap.magnitude
-  }
-
-  Piece { width: difference(count, wanted, budget).magnitude, runs: replace(edit runs, []) }
 }
 
 // Brings down a piece where the quotient is all zeros.

@@ -88,7 +88,7 @@ fn has_too_many_runs_ahead(
       decreases room
 
       number = append_runs(left, take_top_bits(edit rest, near.gap, budget).runs, budget)
-      cut = number.cut(near.exponent, budget) else return false
+      cut = number.cut_low_bits(near.exponent, :listed, budget)
       estimate = cut.high.number(budget)
       found = sure_runs(estimate)
       if found > room { return true }

@@ -34,31 +34,15 @@ pub fn Giant.shr(self, count: Giant, budget: Budget = Budget {}) -> Giant fails 
   if order_by_peaks(self, count, 1, budget) == -1 { return Giant.of(0) }
 
   proof exponent_is_below_its_power(count.value())
-  var rest = self, to_drop = count
-  while not rest.is_zero() {
-    invariant rest.value() / pow2(to_drop.value()) == quotient
-    invariant rest.value() <= @value() and to_drop.value() <= count.value()
-    decreases rest.value()
-
-    Split { high, bit, length } = rest.split()
-    proof covered_run_is_short(rest.split(), budget)
-    left = difference(to_drop, length, budget) catch refusal {
-      // What's left of the count can be far larger to store than either number, and isn't needed if
-      // every bit is dropped. This isn't tested first, since it visits all the runs.
-      if @is_shifted_out_by(count, budget) { return Giant.of(0) }
-      fail refusal
-    }
-
-    proof shifting_a_run_out(high.value(), bit, length.value(), to_drop.value())
-    if left.is_negative {
-      proof some_bits_are_left(@value(), count.value())
-      return join(high, bit, left.magnitude, budget)
-    }
-
-    (rest, to_drop) = (high, left.magnitude)
+  cut = @cut_low_bits(count, :dropped, budget) catch refusal {
+    // What's left of the count can be far larger to store than either number, and isn't needed if
+    // every bit is dropped. This isn't tested first, since it visits all the runs.
+    if @is_shifted_out_by(count, budget) { return Giant.of(0) }
+    fail refusal
   }
 
-  rest
+  proof if cut.high.value() > 0 { some_bits_are_left(@value(), count.value()) }
+  cut.high.number(budget)
 }
 
 // Returns whether a shift right drops every bit, or false if the budget isn't enough to tell.
@@ -79,40 +63,4 @@ fn Giant.is_shifted_out_by(self, count: Giant, budget: Budget) -> Bool {
 
 fn is_known_at_most(a: Giant, b: Giant, budget: Budget) -> Bool {
   (a.compare(b, budget) <= 0) catch _ { false }
-}
-
-// A number, as its lowest runs and the bits above them.
-type Cut { high: Split, low: List<Run> }
-
-// Cuts off the lowest `count` bits, or all of them if there are no more than that. Returns none if
-// the budget isn't enough to find the place.
-fn Giant.cut(self, count: Giant, budget: Budget) -> Cut? {
-  claim if result is some(cut) {
-    cut.high.value() * pow2(count.value()) + with_runs(0, cut.low) == @value()
-  }
-
-  claim if result is some(cut) { with_runs(0, cut.low) < pow2(count.value()) }
-
-  var rest = self, to_take = count, low = List<Run>()
-  while not rest.is_zero() and not to_take.is_zero() {
-    invariant with_runs(rest.value(), low) == @value()
-    invariant width(low) + to_take.value() == count.value()
-    decreases rest.value()
-
-    Split { high, bit, length } = rest.split()
-    left = difference(to_take, length, budget) catch _ { return none }
-    if left.is_negative {
-      proof equal_runs_merge(high.value(), bit, left.magnitude.value(), to_take.value())
-      low.push(Run { bit, length: to_take })
-      proof runs_shift_what_is_above(with_run(high.value(), bit, left.magnitude.value()), low)
-      return Cut { high: Split { high, bit, length: left.magnitude }, low }
-    }
-
-    low.push(Run { bit, length })
-    (rest, to_take) = (high, left.magnitude)
-  }
-
-  proof runs_shift_what_is_above(rest.value(), low)
-  proof pow2_grows(width(low), count.value())
-  Cut { high: Split.before(rest), low }
 }
