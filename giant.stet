@@ -21,6 +21,7 @@ part src/counting
 part src/sums
 part src/cuts
 part src/shifts
+part src/widths
 part src/order
 part src/peaks
 part src/terms

@@ -1,57 +1,9 @@
 // Comparison. It subtracts only as a last resort, since the difference of two towers has far more
 // runs than either.
+//
+// Here and in peaks.stet, a way to compare returns -1, 0 or 1, or none if it can't tell.
 
 part of giant
-
-// Returns how many bits it takes to write the number, which is 0 for zero.
-pub fn Giant.bit_length(self, budget: Budget = Budget {}) -> Giant fails TooLarge {
-  claim if succeeds {
-    has_bit_length(@value(), result.value()) and result.fits(budget)
-  }
-
-  claim if budget.covers(@value()) { succeeds }
-
-  runs = @runs()
-  proof width_is_bit_length(runs)
-  proof covered_bit_length_is_short(@value(), width(runs), budget)
-  total_length(runs, budget)
-}
-
-// A running total suits a sum of towers, where each total is just a tower, though the lengths are
-// far larger to store. Otherwise it can gain runs with each length, and each addition would then
-// visit them all.
-fn total_length(runs: [Run], budget: Budget) -> Giant fails TooLarge {
-  claim if succeeds { result.value() == width(runs) and result.fits(budget) }
-  claim if budget.covers(width(runs)) { succeeds }
-
-  simple_running_total(runs, budget) else total_by_halves(runs, budget)
-}
-
-// Adds up the lengths from the lowest, or returns none once the total stores more than a few runs
-// for each level of nesting.
-fn simple_running_total(runs: [Run], budget: Budget) -> Giant? {
-  claim if result is some(total) { total.value() == width(runs) and total.fits(budget) }
-
-  var total = Giant.of(0)
-  for run in runs {
-    total = total.add(run.length, budget) catch _ { return none }
-    if total.stored_runs() > 4 * total.depth() { return none }
-  }
-
-  total
-}
-
-fn total_by_halves(runs: [Run], budget: Budget) -> Giant fails TooLarge {
-  claim if succeeds { result.value() == width(runs) and result.fits(budget) }
-  claim if budget.covers(width(runs)) { succeeds }
-  decreases runs.size
-
-  if runs.is_empty() { return Giant.of(0) }
-  if runs is [run] { return budget.admit(run.length) }
-
-  middle = runs.size / 2
-  total_by_halves(runs[..middle], budget).add(total_by_halves(runs[middle..], budget), budget)
-}
 
 // Returns -1, 0 or 1, as this number is less than, equal to or greater than `other`. It takes a
 // budget because it adds up each number's run lengths.
@@ -61,32 +13,56 @@ pub fn Giant.compare(self, other: Giant, budget: Budget = Budget {}) -> Int fail
   claim if budget.covers(max(@value(), other.value())) { succeeds }
   claim if (@depth() - other.depth()).abs() >= 2 { succeeds }
 
-  if order_by_peaks(self, other, 0, budget) is some(sign) { return sign }
+  // This is only for very deep numbers, where the other ways take a step for each pair of levels.
+  if order_by_peaks(self, other, budget) is some(sign) { return sign }
 
-  // Each way can be refused a number that the next doesn't need.
-  compare_by_size(self, other, :simpler, budget) catch _ {
-    compare_by_size(self, other, :lengths, budget) catch _ {
-      // Their bit lengths can be over the budget when their difference isn't. That can take more
-      // room to find from one side than from the other.
-      is_less = difference(self, other, budget).is_negative catch _ {
-        not difference(other, self, budget).is_negative
-      }
+  // Nearly every call ends here.
+  if order_by_size(self, other, :positions_if_smaller, budget) is some(sign) { return sign }
 
-      if is_less { -1 } else { 1 }
-    }
-  }
+  // Comparing the positions of two runs can be refused, where comparing their lengths isn't.
+  if order_by_size(self, other, :lengths, budget) is some(sign) { return sign }
+
+  // Their bit lengths can be over the budget when their difference isn't.
+  if order_by_difference(self, other, budget) is some(sign) { return sign }
+
+  // That can take more room to find from one side than from the other.
+  if difference(other, self, budget).is_negative { 1 } else { -1 }
 }
 
-// How to tell which of two runs is longer, if their tops line up. Their lengths can tell, and so
-// can the positions of their lowest bits. In a sum of towers a position is just a tower, but a
-// length is a difference of two, and comparing those leads to another such pair at every level.
-type Gauge = lengths | simpler
+pub spec fn order(a: Int, b: Int) -> Int {
+  if a < b { -1 } else if a == b { 0 } else { 1 }
+}
 
-fn compare_by_size(a: Giant, b: Giant, gauge: Gauge, budget: Budget) -> Int fails TooLarge {
-  claim if succeeds { result == order(a.value(), b.value()) }
-  claim if a.value() == b.value() or min(a.value(), b.value()) <= Int.max_value() { succeeds }
-  claim if budget.covers(max(a.value(), b.value())) { succeeds }
-  claim if (a.depth() - b.depth()).abs() >= 2 { succeeds }
+// Compares in all the ways that `compare` does, for a caller that can do without the answer.
+fn order_if_known(a: Giant, b: Giant, budget: Budget) -> Int? {
+  a.compare(b, budget) catch _ { none }
+}
+
+fn order_by_difference(a: Giant, b: Giant, budget: Budget) -> Int? {
+  proved require a.value() != b.value()
+
+  gap = difference(a, b, budget) catch _ { return none }
+  if gap.is_negative { -1 } else { 1 }
+}
+
+// How to tell which of two runs is longer, if their tops line up.
+type Gauge =
+  // Compare their lengths.
+  | lengths
+  // Compare the positions of their lowest bits instead, if those store fewer runs. In a sum of
+  // towers a position is just a tower, but a length is a difference of two, and comparing those
+  // leads to another such pair at every level.
+  | positions_if_smaller
+
+// Goes by the numbers' depths, then by their bit lengths, and then by their runs from the top.
+fn order_by_size(a: Giant, b: Giant, gauge: Gauge, budget: Budget) -> Int? {
+  claim if result is some(sign) { sign == order(a.value(), b.value()) }
+  claim if a.value() == b.value() or min(a.value(), b.value()) <= Int.max_value() {
+    result is not none
+  }
+
+  claim if budget.covers(max(a.value(), b.value())) { result is not none }
+  claim if (a.depth() - b.depth()).abs() >= 2 { result is not none }
   decreases (a.value(), 1)
 
   if a == b { return 0 }
@@ -100,32 +76,28 @@ fn compare_by_size(a: Giant, b: Giant, gauge: Gauge, budget: Budget) -> Int fail
     (some(x), some(y)) => if x < y { -1 } else { 1 }
     (some(_), none) => -1
     (none, some(_)) => 1
-    (none, none) => compare_runs(a.runs(), b.runs(), gauge, budget)
+    (none, none) => order_by_runs(a.runs(), b.runs(), gauge, budget)
   }
 }
 
-pub spec fn order(a: Int, b: Int) -> Int {
-  if a < b { -1 } else if a == b { 0 } else { 1 }
-}
-
 // Compares two different numbers, given their runs.
-fn compare_runs(a: [Run], b: [Run], gauge: Gauge, budget: Budget) -> Int fails TooLarge {
+fn order_by_runs(a: [Run], b: [Run], gauge: Gauge, budget: Budget) -> Int? {
   proved require are_whole_runs(0, a), are_whole_runs(0, b), with_runs(0, a) != with_runs(0, b)
   proved require min(with_runs(0, a), with_runs(0, b)) > Int.max_value()
-  claim if succeeds { result == order(with_runs(0, a), with_runs(0, b)) }
-  claim if budget.covers(max(with_runs(0, a), with_runs(0, b))) { succeeds }
+  claim if result is some(sign) { sign == order(with_runs(0, a), with_runs(0, b)) }
+  claim if budget.covers(max(with_runs(0, a), with_runs(0, b))) { result is not none }
   decreases (with_runs(0, a), 0)
 
   proof width_is_smaller(b)
   proof width_is_smaller(a)
-  (a_width, b_width) = (total_length(a, budget), total_length(b, budget))
+  (a_width, b_width) = (total_length(a, budget), total_length(b, budget)) catch _ { return none }
   if a_width != b_width {
     proof {
       wider_is_greater(a, b)
       wider_is_greater(b, a)
     }
 
-    return compare_by_size(a_width, b_width, gauge, budget)
+    return order_by_size(a_width, b_width, gauge, budget)
   }
 
   // Their tops line up, so the highest runs that differ decide.
@@ -143,10 +115,11 @@ fn compare_runs(a: [Run], b: [Run], gauge: Gauge, budget: Budget) -> Int fails T
 
   proof longer_top_run_decides(common, a[..=i], b[..=j])
   proof longer_top_run_decides(common, b[..=j], a[..=i])
-  by_length = if gauge is :simpler and simpler_positions(a[..=i], b[..=j], budget) is some((x, y)) {
-    -compare_by_size(x, y, gauge, budget)
+  by_length = if gauge is :positions_if_smaller
+      and smaller_positions(a[..=i], b[..=j], budget) is some((x, y)) {
+    -(try order_by_size(x, y, gauge, budget))
   } else {
-    compare_by_size(a[i].length, b[j].length, gauge, budget)
+    try order_by_size(a[i].length, b[j].length, gauge, budget)
   }
 
   if a[i].bit == 1 { by_length } else { -by_length }
@@ -154,7 +127,7 @@ fn compare_runs(a: [Run], b: [Run], gauge: Gauge, budget: Budget) -> Int fails T
 
 // Returns the position of the lowest bit of each list's top run, if those store fewer runs than the
 // two lengths do.
-fn simpler_positions(a: [Run], b: [Run], budget: Budget) -> (Giant, Giant)? {
+fn smaller_positions(a: [Run], b: [Run], budget: Budget) -> (Giant, Giant)? {
   proved require a.size > 0, b.size > 0
   claim if result is some((x, y)) {
     x.value() == width(a[..a.size - 1]) and y.value() == width(b[..b.size - 1])

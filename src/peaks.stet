@@ -10,47 +10,85 @@ const least_peaked_depth = 128
 // Finding a peak takes many comparisons, so it gives up if one of them is deeper than this.
 const max_rival_depth = 16
 
-// Returns the order of `number` and `other`, or with an `extra_level`, of `number` and 2^other.
-// Returns none if their peaks aren't far enough apart to tell.
-fn order_by_peaks(number: Giant, other: Giant, extra_level: Bit, budget: Budget) -> Int? {
-  claim if result is some(sign) {
-    sign
-      == order(number.value(), if extra_level == 1 { pow2(other.value()) } else { other.value() })
+// Peaks visit every run, and comparing exactly takes a few steps for each pair of levels. So peaks
+// are only used up to this many runs for each pair. That's enough for two sums of ten towers, but
+// not for a number that uses one length many times at each level.
+const max_runs_per_pair_of_levels = 10
+
+// Peaks decide if one is at least 2^58 times the other. A number has fewer than 2^57 runs, and the
+// extra bit carries that margin up to the next level. See `far_peaks_stay_apart`.
+const margin_bits = 58
+
+// Peaks are close if they're equal once this many bits are rounded off. Half a word is enough to
+// hide the few short runs that two alike numbers differ by, and leaves large words apart.
+const rounded_bits = 32
+
+// What's to be ordered of a number. Its bit length is about its longest run, so the peaks for that
+// lie one level further down in the number.
+table Measure | levels_down: Bit {
+  value       | 0
+  bit_length  | 1
+}
+
+// Returns none if the two numbers' peaks aren't far enough apart to tell.
+fn order_by_peaks(a: Giant, b: Giant, budget: Budget) -> Int? {
+  claim if result is some(sign) { sign == order(a.value(), b.value()) }
+
+  levels = try deciding_level(a, :value, b, budget)
+  (x, y) = (try a.peak(levels, budget), try b.peak(levels, budget))
+  proof far_peaks_stay_apart(x.value(), y.value(), levels)
+  proof far_peaks_stay_apart(y.value(), x.value(), levels)
+  if order_with_margin(x, y, budget) is some(-1 | 0) { return -1 }
+  if order_with_margin(y, x, budget) is some(-1 | 0) { 1 } else { none }
+}
+
+// Returns true only if the number has no more than `count` bits.
+fn is_shifted_out_by_peaks(number: Giant, count: Giant, budget: Budget) -> Bool {
+  claim if result { number.value() < pow2(count.value()) }
+
+  levels = deciding_level(number, :bit_length, count, budget) else return false
+  x = number.peak(levels + 1, budget) else return false
+  y = count.peak(levels, budget) else return false
+  proof {
+    far_peaks_stay_apart(x.value(), y.value(), levels)
+    bits = (1 << 57) * most_with_peak(x.value(), levels)
+    if bits < count.value() { pow2_grows(bits + 1, count.value()) }
   }
 
-  // Peaks visit every run, and a length that's used many times can make that slower than comparing.
+  order_with_margin(x, y, budget) is some(-1 | 0)
+}
+
+// Compares a × 2^margin_bits with b.
+fn order_with_margin(a: Giant, b: Giant, budget: Budget) -> Int? {
+  claim if result is some(sign) { sign == order(a.value() * (1 << margin_bits), b.value()) }
+
+  raised = a.shl(Giant.of(margin_bits), budget) catch _ { return none }
+  order_by_size(raised, b, :positions_if_smaller, budget)
+}
+
+// Returns how many levels down to take the peaks of `other` and of that measure of `number`.
+// Returns none if peaks wouldn't help. It's inline, since every comparison asks.
+inline fn deciding_level(
+  number: Giant,
+  measure: Measure,
+  other: Giant,
+  budget: Budget,
+) -> DepthLimit? {
+  claim if result is not none { number.value() > 0 and other.value() > 0 }
+
   depth = other.depth()
   if depth < least_peaked_depth
-      or (number.depth() - extra_level - depth).abs() >= 2
-      or number.stored_runs() + other.stored_runs() > 10 * depth * depth {
+      or (number.depth() - measure.levels_down - depth).abs() >= 2
+      or number.stored_runs() + other.stored_runs() > max_runs_per_pair_of_levels * depth * depth {
     return none
   }
 
-  // Three levels above the last that are close, peaks are far apart, but still quick to compare.
-  levels = try Size.of(levels_until_close(number, other, extra_level, budget) - 3)
-  (x, y) = (try number.peak(levels + extra_level, budget), try other.peak(levels, budget))
-  proof {
-    far_peaks_stay_apart(x.value(), y.value(), levels)
-    far_peaks_stay_apart(y.value(), x.value(), levels)
-    least = least_with_peak(x.value(), levels)
-    if other.value() + 2 <= least { pow2_grows(other.value() + 1, least - 1) }
-    bits = (1 << 57) * most_with_peak(x.value(), levels)
-    if bits < other.value() { pow2_grows(bits + 1, other.value()) }
-  }
-
-  if is_known_far_below(x, y, budget) { return -1 }
-  if is_known_far_below(y, x, budget) { 1 } else { none }
+  // Three levels above the first that are close, peaks are far apart, but still quick to compare.
+  DepthLimit.of(levels_until_close(number, measure, other, budget) - 3)
 }
 
-fn is_known_far_below(a: Giant, b: Giant, budget: Budget) -> Bool {
-  claim if result { a.value() * (1 << 58) <= b.value() }
-
-  (compare_by_size(a.shl(Giant.of(58), budget), b, :simpler, budget) <= 0) catch _ { false }
-}
-
-// Returns how many levels down the two numbers' peaks are first known to be close. They stay close
-// below that.
-fn levels_until_close(number: Giant, other: Giant, extra_level: Bit, budget: Budget) -> DepthLimit {
+// Returns how many levels down the peaks are first known to be close. They stay close below that.
+fn levels_until_close(number: Giant, measure: Measure, other: Giant, budget: Budget) -> DepthLimit {
   proved require number.value() > 0, other.value() > 0
 
   // The first try is at the top, which spares the search for numbers that are close themselves.
@@ -59,7 +97,7 @@ fn levels_until_close(number: Giant, other: Giant, extra_level: Bit, budget: Bud
     invariant low <= high and (low == high or low <= levels < high)
     decreases high - low
 
-    is_close = rounded_peak(number, levels + extra_level, budget) is some(x)
+    is_close = rounded_peak(number, levels + measure.levels_down, budget) is some(x)
       and rounded_peak(other, levels, budget) is some(y)
       and x == y
     if is_close { high = levels } else { low = levels + 1 }
@@ -69,12 +107,13 @@ fn levels_until_close(number: Giant, other: Giant, extra_level: Bit, budget: Bud
   low
 }
 
-// Returns a peak divided by 2^32, to the nearest, or none if that can't be found.
+// Returns a peak divided by 2^rounded_bits, to the nearest, or none if that can't be found.
 fn rounded_peak(number: Giant, levels: Size, budget: Budget) -> Giant? {
   proved require number.value() > 0
 
-  raised = (try number.peak(levels, budget)).add(Giant.of(1 << 31), budget) catch _ { return none }
-  raised.cut_low_bits(Giant.of(32), :listed, budget).high.number(budget) catch _ { none }
+  half = Giant.of(1 << (rounded_bits - 1))
+  raised = (try number.peak(levels, budget)).add(half, budget) catch _ { return none }
+  raised.cut_low_bits(Giant.of(rounded_bits), :listed, budget).high.number(budget) catch _ { none }
 }
 
 // Returns the greatest of the lengths that are nested `levels` deep in the number. It leaves out
@@ -108,7 +147,7 @@ fn Giant.peak(self, levels: Size, budget: Budget) -> Giant? {
     inner = try run.length.peak(levels - 1, budget)
     proof higher_peak_allows_more(inner.value(), peak.value(), levels - 1)
     proof higher_peak_allows_more(peak.value(), inner.value(), levels - 1)
-    if (try order_if_quick(inner, peak, budget)) > 0 { peak = inner }
+    if (try order_if_shallow(inner, peak, budget)) > 0 { peak = inner }
   }
 
   proof width_is_bit_length(runs)
@@ -117,9 +156,10 @@ fn Giant.peak(self, levels: Size, budget: Budget) -> Giant? {
   peak
 }
 
-fn order_if_quick(a: Giant, b: Giant, budget: Budget) -> Int? {
+// Gives up on two deep numbers, unless they're equal or their depths decide.
+fn order_if_shallow(a: Giant, b: Giant, budget: Budget) -> Int? {
   claim if result is some(sign) { sign == order(a.value(), b.value()) }
 
   if a.depth() > max_rival_depth and (a.depth() - b.depth()).abs() < 2 and a != b { return none }
-  compare_by_size(a, b, :simpler, budget) catch _ { none }
+  order_by_size(a, b, :positions_if_smaller, budget)
 }

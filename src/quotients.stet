@@ -39,7 +39,7 @@ pub fn Giant.div_rem(self, divisor: Giant, budget: Budget = Budget {}) -> Divisi
     return Division { quotient: Giant.of(1), remainder: Giant.of(0) }
   }
 
-  if is_known_at_most(self, divisor, budget) {
+  if order_if_known(self, divisor, budget) == -1 {
     return Division { quotient: Giant.of(0), remainder: budget.admit(self) }
   }
 

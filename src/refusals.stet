@@ -23,14 +23,12 @@ fn repeats_too_often(remainder: Giant, next: Run, divisor: Divisor, budget: Budg
 
   if doubled.is_zero() { return false }
 
-  // With as many factors of two as the divisor has, no more of them can make it a multiple.
   enough = divisor.width.mul(Giant.of(repeats), budget) catch _ { return false }
-  is_known_at_most(enough, next.length, budget)
-    and is_known_at_most(
-      divisor.number.split_low_zeros().length,
-      doubled.split_low_zeros().length,
-      budget,
-    )
+  if order_if_known(enough, next.length, budget) is none | some(1) { return false }
+
+  // With as many factors of two as the divisor has, no more of them can make it a multiple.
+  (needed, present) = (divisor.number.split_low_zeros().length, doubled.split_low_zeros().length)
+  order_if_known(needed, present, budget) is some(-1 | 0)
 }
 
 // A divisor, as 2^exponent + offset, where the offset is at most 2^(exponent - gap) either way. A

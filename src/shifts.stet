@@ -31,7 +31,7 @@ pub fn Giant.shr(self, count: Giant, budget: Budget = Budget {}) -> Giant fails 
     return Giant.of(0)
   }
 
-  if order_by_peaks(self, count, 1, budget) == -1 { return Giant.of(0) }
+  if is_shifted_out_by_peaks(self, count, budget) { return Giant.of(0) }
 
   proof exponent_is_below_its_power(count.value())
   cut = @cut_low_bits(count, :dropped, budget) catch refusal {
@@ -52,15 +52,11 @@ fn Giant.is_shifted_out_by(self, count: Giant, budget: Budget) -> Bool {
 
   // No number has more bits than its value, and this needs no room for its bit length.
   proof exponent_is_below_its_power(count.value())
-  if is_known_at_most(self, count, budget) { return true }
+  if order_if_known(self, count, budget) is some(-1 | 0) { return true }
 
   bits = @bit_length(budget) catch _ { return false }
   proof covered_bit_length_is_short(@value(), bits.value(), budget)
   proof if bits.value() > count.value() { pow2_grows(count.value(), bits.value() - 1) }
 
-  is_known_at_most(bits, count, budget)
-}
-
-fn is_known_at_most(a: Giant, b: Giant, budget: Budget) -> Bool {
-  (a.compare(b, budget) <= 0) catch _ { false }
+  order_if_known(bits, count, budget) is some(-1 | 0)
 }

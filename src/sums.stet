@@ -41,7 +41,7 @@ pub fn Giant.sub(self, other: Giant, budget: Budget = Budget {}) -> Giant
 
   if may_be_slow_to_subtract(self, other)
       and self != other
-      and is_known_at_most(self, other, budget) {
+      and order_if_known(self, other, budget) == -1 {
     fail BelowZero {}
   }
 
