@@ -39,26 +39,37 @@ pub fn Giant.sub(self, other: Giant, budget: Budget = Budget {}) -> Giant
   // The budget isn't blamed for a result below zero, if it's enough to tell which is greater.
   claim if @value() < other.value() and @compare(other, budget) succeeds { fails BelowZero }
 
-  if may_be_slow_to_subtract(self, other)
-      and self != other
-      and order_if_known(self, other, budget) == -1 {
-    fail BelowZero {}
+  // The two orders give the same answer, and differ only in speed.
+  left = if may_be_slow_to_subtract(self, other) {
+    compare_then_subtract(self, other, budget)
+  } else {
+    subtract_then_compare(self, other, budget)
   }
 
-  gap = difference(self, other, budget) catch refusal {
-    if @compare(other, budget) < 0 { fail BelowZero {} }
+  left else fail BelowZero {}
+}
+
+// The difference of two unequal numbers can take a step for each run at each level of nesting, and
+// only then shows its sign. If that's over a million steps, comparing first costs little beside
+// them.
+fn may_be_slow_to_subtract(a: Giant, b: Giant) -> Bool {
+  levels = min(a.depth(), b.depth()) - 1
+  levels > 0 and min(a.stored_runs(), b.stored_runs()) > 1_000_000 / levels and a != b
+}
+
+// Returns a - b, or none if that's below zero.
+fn compare_then_subtract(a: Giant, b: Giant, budget: Budget) -> Giant? fails TooLarge {
+  if a.compare(b, budget) < 0 { none } else { difference(a, b, budget).magnitude }
+}
+
+// Returns a - b, or none if that's below zero. It compares only if the difference is refused.
+fn subtract_then_compare(a: Giant, b: Giant, budget: Budget) -> Giant? fails TooLarge {
+  gap = difference(a, b, budget) catch refusal {
+    if a.compare(b, budget) < 0 { return none }
     fail refusal
   }
 
-  if gap.is_negative { fail BelowZero {} }
-  gap.magnitude
-}
-
-// A difference can take a step for each run at each level of nesting, and only then shows its sign.
-// If that's many steps, comparing first costs little beside them.
-fn may_be_slow_to_subtract(a: Giant, b: Giant) -> Bool {
-  levels = min(a.depth(), b.depth()) - 1
-  levels > 0 and min(a.stored_runs(), b.stored_runs()) > 1_000_000 / levels
+  if gap.is_negative { none } else { gap.magnitude }
 }
 
 type Difference { is_negative: Bool, magnitude: Giant }
