@@ -22,12 +22,12 @@ spec fn has_room_for(count: Int, remainder: Int, next: Run, divisor: Int) -> Boo
     or (remainder == 0 and next.bit == 0 and count <= next.length.value())
 }
 
-// The quotient goes on with this run.
-spec fn is_ahead(run: Run, remainder: Int, next: Run, divisor: Int) -> Bool {
-  if run.bit == 0 {
-    has_room_for(run.length.value(), remainder, next, divisor)
-  } else {
-    has_room_for(run.length.value(), divisor - 1 - remainder, next.inverse(), divisor)
+// The quotient does go on as the step says.
+spec fn is_ahead(step: Step, remainder: Int, next: Run, divisor: Int) -> Bool {
+  match step {
+    :zeros(length) => has_room_for(length.value(), remainder, next, divisor)
+    :ones(length) => has_room_for(length.value(), divisor - 1 - remainder, next.inverse(), divisor)
+    :digit(_) => true
   }
 }
 
@@ -41,8 +41,8 @@ proof fn shorter_number_has_room(number: Int, bits: Int, divisor: Int, divisor_b
   if bits < divisor_bits { pow2_of_sum(bits, divisor_bits - bits - 1) }
 }
 
-proof fn run_ahead_is_the_digit(
-  run: Run,
+proof fn step_suits_its_piece(
+  step: Step,
   remainder: Int,
   whole: [Run],
   upper: [Run],
@@ -51,13 +51,16 @@ proof fn run_ahead_is_the_digit(
 ) {
   spec number = with_runs(remainder, upper)
 
-  require is_made_of(whole, upper, lower), whole.size > 0, width(upper) <= run.length.value()
-  require 0 <= remainder < divisor, is_ahead(run, remainder, whole[whole.size - 1], divisor)
+  require is_made_of(whole, upper, lower), whole.size > 0, width(upper) <= step.width().value()
+  require 0 <= remainder < divisor, is_ahead(step, remainder, whole[whole.size - 1], divisor)
 
-  claim if run.bit == 0 { number < divisor } else { number >= (pow2(width(upper)) - 1) * divisor }
+  claim if step is :zeros(_) { number < divisor }
+  claim if step is :ones(_) { number >= (pow2(width(upper)) - 1) * divisor }
 
   upper_part_within_the_top_run(whole, upper, lower)
   runs_shift_what_is_above(remainder, upper)
+  pow2_grows(width(upper), step.width().value())
+  prove number < (remainder + 1) * pow2(width(upper))
 }
 
 proof fn mirroring_a_step(remainder: Int, runs: [Run], inverse: [Run], divisor: Int) {

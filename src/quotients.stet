@@ -91,55 +91,30 @@ fn long_division(number: Giant, divisor: Divisor, budget: Budget) -> Division fa
   proof width_is_bit_length(runs)
   proof covered_bit_length_is_short(number.value(), width(runs), budget)
   proof covered_bit_length_is_short(divisor.number.value(), divisor.width.value(), budget)
-  var runs_at_last_look: Size = divisor.number.stored_runs()
+  var lookout = Lookout.new(divisor)
   spec var high = 0
   while not runs.is_empty() {
     invariant division.is_exact(high, divisor.number.value()) and division.fits(budget)
     invariant with_runs(high, runs) == number.value()
-    invariant if budget.covers(number.value()) { width(runs) <= budget.max_runs + 63 }
+    invariant if budget.covers(number.value()) { width(runs) <= budget.max_runs + free_runs }
     decreases (width(runs), runs.size)
 
-    digit_bits = digit_width(divisor.number, division.remainder)
-    next = runs[runs.size - 1]
-    ahead = long_run_ahead(division.remainder, next, digit_bits, divisor, budget)
-    if ahead is none and repeats_too_often(division.remainder, next, divisor, budget) {
-      fail :runs(budget.max_runs)
-    }
-
-    // Steps get slower as the remainder grows, so each time that it doubles, it pays to look ahead.
-    if division.remainder.stored_runs() > 2 * runs_at_last_look {
-      runs_at_last_look = division.remainder.stored_runs()
-      if has_too_many_runs_ahead(division.remainder, runs, divisor, budget) {
-        fail :runs(budget.max_runs)
-      }
-    }
+    step = choose_step(division.remainder, runs[runs.size - 1], divisor, budget)
+    lookout.refuse_if_hopeless(step, division.remainder, runs, divisor, budget)
 
     spec before = runs
-    piece = take_top_bits(edit runs, ahead?.length else Giant.of(digit_bits), budget)
+    piece = take_top_bits(edit runs, step.width(), budget)
     proof {
+      (quotient, remainder) = (division.quotient.value(), division.remainder.value())
       parts_make_the_same_number(high, before, piece.runs, runs)
-      bringing_down(
-        division.quotient.value(),
-        division.remainder.value(),
-        piece.runs,
-        divisor.number.value(),
-      )
-      if ahead is some(run) {
-        run_ahead_is_the_digit(
-          run,
-          division.remainder.value(),
-          before,
-          piece.runs,
-          runs,
-          divisor.number.value(),
-        )
-      }
+      bringing_down(quotient, remainder, piece.runs, divisor.number.value())
+      step_suits_its_piece(step, remainder, before, piece.runs, runs, divisor.number.value())
     }
 
-    division = match ahead?.bit {
-      none => division.with_digit(piece, digit_bits, divisor, budget)
-      some(0) => division.with_zeros(piece, budget)
-      some(_) => division.with_ones(piece, divisor, budget)
+    division = match step {
+      :zeros(_) => division.with_zeros(piece, budget)
+      :ones(_) => division.with_ones(piece, divisor, budget)
+      :digit(digit_bits) => division.with_digit(piece, digit_bits, divisor, budget)
     }
 
     spec high = with_runs(high, piece.runs)
@@ -148,31 +123,37 @@ fn long_division(number: Giant, divisor: Divisor, budget: Budget) -> Division fa
   division
 }
 
-// Returns a run of more than `digit_bits` that the quotient is sure to go on with, as far as the
-// dividend lasts, or none. `next` is the dividend's next run.
-fn long_run_ahead(
-  remainder: Giant,
-  next: Run,
-  digit_bits: DigitWidth,
-  divisor: Divisor,
-  budget: Budget,
-) -> Run? fails TooLarge {
+// What the quotient goes on with, and for how many bits, as far as the dividend lasts.
+type Step = zeros(Giant) | ones(Giant) | digit(DigitWidth)
+
+fn Step.width(self) -> Giant {
+  match self {
+    :zeros(length) | :ones(length) => length
+    :digit(digit_bits) => Giant.of(digit_bits)
+  }
+}
+
+// Chooses a run if the quotient is sure to go on with one that's longer than a digit. `next` is the
+// dividend's next run.
+fn choose_step(remainder: Giant, next: Run, divisor: Divisor, budget: Budget) -> Step
+    fails TooLarge {
   proved require remainder.value() < divisor.number.value()
-  claim if succeeds and result is some(run) {
-    is_ahead(run, remainder.value(), next, divisor.number.value())
+  claim if succeeds {
+    is_ahead(result, remainder.value(), next, divisor.number.value()) and result.width().value() > 0
   }
 
-  claim if succeeds and result is some(run) {
-    0 < run.length.value() <= max(next.length.value(), divisor.width.value())
+  claim if succeeds and result is not :digit(_) {
+    result.width().value() <= max(next.length.value(), divisor.width.value())
   }
 
   claim if budget.covers(divisor.number.value()) { succeeds }
 
+  digit_bits = digit_width(divisor.number, remainder)
   zeros = zeros_ahead(remainder, next, divisor, budget)
-  if zeros.is_over(digit_bits) { return Run { bit: 0, length: zeros } }
+  if zeros.is_over(digit_bits) { return :zeros(zeros) }
 
   ones = zeros_ahead(divisor.mirror(remainder, budget), next.inverse(), divisor, budget)
-  if ones.is_over(digit_bits) { Run { bit: 1, length: ones } } else { none }
+  if ones.is_over(digit_bits) { :ones(ones) } else { :digit(digit_bits) }
 }
 
 // Returns how many bits can be brought down before the remainder might reach the divisor.

@@ -6,13 +6,49 @@ part of giant
 // A number's highest runs aren't stored as far as they fit in an Int.
 const free_runs = 63
 
+// Looking ahead stops once a step visits this many of the remainder's runs for each run that it
+// finds. Such a step gains little on long division, and stopping there keeps the time for a whole
+// look in proportion to `max_runs`.
+const max_visits_per_run_found = 16
+
+// Watches a long division. It remembers how many runs the remainder stored when it last looked
+// ahead.
+type Lookout { runs_at_last_look: Size }
+
+fn Lookout.new(divisor: Divisor) -> Lookout {
+  Lookout { runs_at_last_look: divisor.number.stored_runs() }
+}
+
+// Fails only if the quotient is sure to have too many runs. `runs` is the rest of the dividend.
+fn Lookout.refuse_if_hopeless(
+  edit self,
+  step: Step,
+  remainder: Giant,
+  runs: [Run],
+  divisor: Divisor,
+  budget: Budget,
+) fails TooLarge {
+  proved require remainder.value() < divisor.number.value(), runs.size > 0
+  claim if max(width(runs), divisor.width.value()) <= budget.max_runs + free_runs { succeeds }
+
+  if step is :digit(_) and repeats_too_often(remainder, runs[runs.size - 1], divisor, budget) {
+    fail :runs(budget.max_runs)
+  }
+
+  // Steps get slower as the remainder grows, so each time that it doubles, it pays to look ahead.
+  if remainder.stored_runs() > 2 * @runs_at_last_look {
+    @runs_at_last_look = remainder.stored_runs()
+    if has_too_many_runs_ahead(remainder, runs, divisor, budget) { fail :runs(budget.max_runs) }
+  }
+}
+
 // Returns true only if the quotient gets too many runs from `next`, the dividend's next run.
 //
 // Along a run of zeros, each bit doubles the remainder. Unless it comes to 0, the quotient then has
 // both a 0 and a 1 in every stretch that's as wide as the divisor. Ones mirror zeros.
 fn repeats_too_often(remainder: Giant, next: Run, divisor: Divisor, budget: Budget) -> Bool {
   proved require remainder.value() < divisor.number.value()
-  claim if result { next.length.value() > budget.max_runs + 63 }
+  claim if result { next.length.value() > budget.max_runs + free_runs }
 
   repeats = budget.max_runs + free_runs + 1
   if not next.length.is_over(repeats) { return false }
@@ -65,39 +101,43 @@ fn NearPower.remainder(self, high: Giant, low: Giant, budget: Budget) -> Giant f
 }
 
 // Returns true only if the quotient gets too many runs from `runs`, the rest of the dividend.
-//
-// Near a power of two, the quotient's next `gap` bits are within 1 of a shift. So this goes that
-// far at each step, and just counts the runs that it finds.
 fn has_too_many_runs_ahead(
   remainder: Giant,
   runs: [Run],
   divisor: Divisor,
   budget: Budget,
 ) -> Bool {
-  claim if result { divisor.width.value() > budget.max_runs + 63 }
+  claim if result { divisor.width.value() > budget.max_runs + free_runs }
 
   // With a narrower divisor, long division's own digits are about as wide.
-  if not divisor.width.is_over(budget.max_runs + 63) { return false }
+  if not divisor.width.is_over(budget.max_runs + free_runs) { return false }
 
-  {
-    near = divisor.near_power(budget) else return false
-    var left = remainder, rest = copy runs, room = budget.max_runs + free_runs
-    loop {
-      decreases room
+  // A number that only the count needs is no reason to refuse the division.
+  count = count_runs_ahead(remainder, runs, divisor, budget) catch _ { return false }
+  count > budget.max_runs + free_runs
+}
 
-      number = append_runs(left, take_top_bits(edit rest, near.gap, budget).runs, budget)
-      cut = number.cut_low_bits(near.exponent, :listed, budget)
-      estimate = cut.high.number(budget)
-      found = sure_runs(estimate)
-      if found > room { return true }
+// Counts runs that the quotient is sure to get from `runs`, until they're too many or slow to find.
+//
+// Near a power of two, the quotient's next `gap` bits are within 1 of a shift. So this goes that
+// far at each step.
+fn count_runs_ahead(remainder: Giant, runs: [Run], divisor: Divisor, budget: Budget) -> Int
+    fails TooLarge {
+  near = divisor.near_power(budget) else return 0
+  limit = budget.max_runs + free_runs
+  var left = remainder, rest = copy runs, count = 0
+  loop {
+    invariant 0 <= count <= limit
+    decreases limit - count
 
-      // A step that finds few of the remainder's runs gains little on long division.
-      if found <= left.stored_runs() / 16 { return false }
-      room -= found
-      left = near.remainder(estimate, Giant.from_runs(cut.low, budget), budget)
-    }
-  } catch _ {
-    false
+    number = append_runs(left, take_top_bits(edit rest, near.gap, budget).runs, budget)
+    cut = number.cut_low_bits(near.exponent, :listed, budget)
+    estimate = cut.high.number(budget)
+    found = sure_runs(estimate)
+    count += found
+    if count > limit or found <= left.stored_runs() / max_visits_per_run_found { return count }
+
+    left = near.remainder(estimate, Giant.from_runs(cut.low, budget), budget)
   }
 }
 
