@@ -1,12 +1,17 @@
-// Multiplication, by Horner's rule over each factor's terms. A long run takes one step however long
-// it is. Short runs go together, by ordinary multiplication, since a step for each pair of them
-// would take minutes on a number such as (2^2^100 + 1)^256. Where the terms would take longer
-// than the bits, the factors are written out and multiplied as ordinary integers.
+// Multiplication, which has two methods. The first is Horner's rule over each factor's terms. There
+// a long run takes one step however long it is. Short runs go together, by ordinary multiplication,
+// since a step for each pair of them would take minutes on a number such as (2^2^100 + 1)^256. The
+// second writes both factors out as ordinary integers, which is quicker if they have many terms.
 
 part of giant
 
 // A wider factor isn't written out, since that could make a quick refusal slow.
 const max_written_bits = 1 << 23
+
+// Multiplying by writing out costs about this many of Horner's steps for each bit of a factor.
+// That's a rough figure, which only has to choose well where one method is far slower than the
+// other.
+const steps_per_written_bit = 4.0
 
 // Returns the product.
 pub fn Giant.mul(self, other: Giant, budget: Budget = Budget {}) -> Giant fails TooLarge {
@@ -44,6 +49,7 @@ type Factor { number: Giant, terms: List<Term> }
 
 fn Factor.of(number: Giant) -> Factor { Factor { number, terms: number.terms() } }
 
+// Multiplies by whichever method is quicker.
 fn Factor.times(self, other: Factor, budget: Budget) -> Giant fails TooLarge {
   claim if succeeds {
     result.value() == @number.value() * other.number.value() and result.fits(budget)
@@ -53,21 +59,10 @@ fn Factor.times(self, other: Factor, budget: Budget) -> Giant fails TooLarge {
 
   max_bits = @bits_worth_writing_out(other)
   if @number.to_nat(max_bits) is some(a) and other.number.to_nat(max_bits) is some(b) {
-    return Giant.from_nat(a.mul(b), budget)
+    Giant.from_nat(a.mul(b), budget)
+  } else {
+    other.times_by_terms(:factor(self), budget)
   }
-
-  var product = Giant.of(0)
-  spec var high = 0
-  for at, term in reverse other.terms {
-    invariant add_up_to(high, other.terms[..at], other.number.value())
-    invariant product.value() == @number.value() * high and product.fits(budget)
-
-    proof scaling_a_term(@number.value(), high, term, other.number.value())
-    spec high = with_term(high, term)
-    product = add_scaled_term(product, term, @times_nat(term.coefficient.magnitude, budget), budget)
-  }
-
-  product
 }
 
 // Returns how many bits each factor can have, and still be quicker to write out than to multiply by
@@ -76,27 +71,44 @@ fn Factor.times(self, other: Factor, budget: Budget) -> Giant fails TooLarge {
 fn Factor.bits_worth_writing_out(self, other: Factor) -> Size {
   (own_terms, other_terms) = (F64(@terms.size), F64(other.terms.size))
   steps = other_terms * (other_terms * @steps_to_visit() + own_terms * other.steps_to_visit())
-  (steps / 4.0).to_int_clamped(0, max_written_bits)
+  (steps / steps_per_written_bit).to_int_clamped(0, max_written_bits)
 }
 
 fn Factor.steps_to_visit(self) -> F64 { @terms.sum(term => F64(term.short_bits + 1)) }
 
-fn Factor.times_nat(self, nat: Nat, budget: Budget) -> Giant fails TooLarge {
+// What each of a factor's terms is multiplied by: the other factor, or one of its coefficients.
+type Multiplier = factor(read Factor) | coefficient(read Nat)
+
+spec fn Multiplier.value(self) -> Int {
+  claim result >= 0
+
+  match self {
+    :factor(factor) => factor.number.value()
+    :coefficient(nat) => nat.value()
+  }
+}
+
+fn Factor.times_by_terms(self, multiplier: Multiplier, budget: Budget) -> Giant fails TooLarge {
   claim if succeeds {
-    result.value() == @number.value() * nat.value() and result.fits(budget)
+    result.value() == multiplier.value() * @number.value() and result.fits(budget)
   }
 
-  claim if budget.covers(2 * @number.value() * nat.value()) { succeeds }
+  claim if budget.covers(2 * multiplier.value() * @number.value()) { succeeds }
+  decreases Int(multiplier is :factor(_))
 
   var product = Giant.of(0)
   spec var high = 0
   for at, term in reverse @terms {
     invariant add_up_to(high, @terms[..at], @number.value())
-    invariant product.value() == nat.value() * high and product.fits(budget)
+    invariant product.value() == multiplier.value() * high and product.fits(budget)
 
-    proof scaling_a_term(nat.value(), high, term, @number.value())
+    proof scaling_a_term(multiplier.value(), high, term, @number.value())
     spec high = with_term(high, term)
-    scaled = Giant.from_nat(nat.mul(term.coefficient.magnitude), budget)
+    scaled = match multiplier {
+      :factor(factor) => factor.times_by_terms(:coefficient(term.coefficient.magnitude), budget)
+      :coefficient(nat) => Giant.from_nat(nat.mul(term.coefficient.magnitude), budget)
+    }
+
     product = add_scaled_term(product, term, scaled, budget)
   }
 
