@@ -145,7 +145,7 @@ test "division undoes a product of numbers near the tallest towers that are prom
   expect_products_undone(near_tower(a, 1), near_tower(b, 1000))
 }
 
-test "a long run in the quotient costs no more than a short one, though the numbers are ordinary" {
+test "a long run in the quotient costs no more than a short one, even on a huge budget" {
   (power, budget) = (Giant.power_of_two(Giant.of(1 << 50)), Budget { max_runs: 1 << 56 })
   expect power.mul(power).div_rem(power.increment(), budget) == division_of(power.decrement(), 1)
   expect power.mul(power).div_rem(power.decrement(), budget) == division_of(power.increment(), 1)
