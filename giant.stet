@@ -116,6 +116,7 @@ pub proof fn remainders_agree(number: Giant, divisor: Word, budget: Budget) {
     number.rem(divisor) == division.remainder.value()
   }
 
+  // Only one quotient and remainder add up to the number.
   if number.div_rem(Giant.of(divisor), budget) returns division {
     big.division_is_unique(
       number.value(),

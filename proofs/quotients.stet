@@ -60,7 +60,6 @@ proof fn step_suits_its_piece(
   upper_part_within_the_top_run(whole, upper, lower)
   runs_shift_what_is_above(remainder, upper)
   pow2_grows(width(upper), step.width().value())
-  prove number < (remainder + 1) * pow2(width(upper))
 }
 
 proof fn mirroring_a_step(remainder: Int, runs: [Run], inverse: [Run], divisor: Int) {
@@ -91,7 +90,9 @@ proof fn estimate_is_not_too_high(number: Int, divisor: Int, unit: Int, half: In
 
   rounded_up = divisor / unit + 1
 
-  // The divisor was rounded up, and the number down.
+  // The divisor was rounded up.
   prove divisor <= rounded_up * unit
+
+  // The number was rounded down.
   prove 2 * rounded_up * half * unit <= number
 }

@@ -49,12 +49,7 @@ fn is_shifted_out_by_peaks(number: Giant, count: Giant, budget: Budget) -> Bool 
   levels = deciding_level(number, :bit_length, count, budget) else return false
   x = number.peak(levels + 1, budget) else return false
   y = count.peak(levels, budget) else return false
-  proof {
-    far_peaks_stay_apart(x.value(), y.value(), levels)
-    bits = (1 << 57) * most_with_peak(x.value(), levels)
-    if bits < count.value() { pow2_grows(bits + 1, count.value()) }
-  }
-
+  proof far_peaks_stay_apart(x.value(), y.value(), levels)
   order_with_margin(x, y, budget) is some(-1 | 0)
 }
 

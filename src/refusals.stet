@@ -127,7 +127,6 @@ fn count_runs_ahead(remainder: Giant, runs: [Run], divisor: Divisor, budget: Bud
   limit = budget.max_runs + free_runs
   var left = remainder, rest = copy runs, count = 0
   loop {
-    invariant 0 <= count <= limit
     decreases limit - count
 
     number = append_runs(left, take_top_bits(edit rest, near.gap, budget).runs, budget)
